@@ -1,0 +1,17 @@
+# Notes
+
+## Open questions about the spec
+SPEC.md is a brief, so these were decided here.
+- **How wide is a word?** 64 bits, and a record is one word.
+- **Is a million words a limit?** No. It's the size that the machine is timed at, and memory grows as records are loaded.
+- **What is storage order once words have been erased?** The order of the slots. A new record takes the first empty slot, so it can come before an older one.
+- **What is a pass?** One compare or one write, however many bits its mask has and however many words respond. Reading and jumping aren't passes.
+
+## Rules that must always hold
+1. A search tags every stored word that matches under the mask, and no other.
+2. A write changes only the masked bits of tagged words.
+3. Stepping through responders visits each exactly once, in storage order.
+4. Empty slots never match anything, even a pattern that ignores every bit.
+5. A record comes back as it was loaded, unless a program wrote to it or erased it.
+6. Bytes that aren't a program are refused before any of them runs, and never crash the caller.
+7. Addition, minimum finding and sorting give the answers that ordinary arithmetic does, and the pass counts are exact.
