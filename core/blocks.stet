@@ -26,6 +26,12 @@ pub inline fn count(line: Line) -> Int {
   total
 }
 
+pub inline fn union(line: Line, others: Line) -> Line {
+  var all = no_slots
+  for lane in 0..lanes { all[lane] = line[lane] | others[lane] }
+  all
+}
+
 // Returns the slots of line that aren't in others.
 pub inline fn without(line: Line, others: Line) -> Line {
   var rest = no_slots

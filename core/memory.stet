@@ -1,0 +1,150 @@
+// The processor's words, stored as 64 bit columns, and their tags. A pass reads only the columns in
+// its mask, and handles 512 words at a time.
+
+import ../patterns { Pattern }
+import ./blocks { Block, Line, block_slots, lanes, no_slots, word_bits }
+
+// With more responders than this in a block, transposing it is faster than reading each by itself.
+const few_responders = 6
+
+// The tagged slots of one block. There's at least one, and all of them are occupied.
+type Tags { block: Size, slots: Line }
+
+pub type Memory {
+  // Each column has a line for each block. An empty slot's bits mean nothing.
+  columns: [List<Line>; word_bits],
+  occupied: List<Line>,
+
+  // Every block before this one is full.
+  first_open: Size,
+
+  // Blocks with no responders are left out, so a pass over a few responders is quick however large
+  // the memory is. They're in reverse storage order, so the first responder is cheap to remove.
+  responders: List<Tags>,
+  pub readonly size: Size,
+}
+
+pub fn Memory.new() -> Memory {
+  Memory {
+    columns: [List<Line>(); word_bits],
+    occupied: [],
+    first_open: 0,
+    responders: [],
+    size: 0,
+  }
+}
+
+// Puts each record in the first empty slot, untagged.
+pub fn Memory.load(edit self, records: [u64]) {
+  var loaded: Size = 0
+  while loaded < records.size {
+    while @first_open < @occupied.size and blocks.count(@occupied[@first_open]) == block_slots {
+      @first_open += 1
+    }
+
+    if @first_open == @occupied.size { @add_block() }
+    stored = @fill_block(@first_open, records[loaded..])
+    if stored == 0 { panic("a block that isn't full has room for a record") }
+    loaded += stored
+  }
+
+  @size += records.size
+}
+
+fn Memory.add_block(edit self) {
+  @occupied.push(no_slots)
+  for edit column in @columns { column.push(no_slots) }
+}
+
+// Stores as many of the records as the block has room for, and returns how many that was.
+simd fn Memory.fill_block(edit self, block: Size, records: [u64]) -> Size {
+  var words: Block = [no_slots; word_bits], filled = no_slots, taken: Size = 0
+  for lane in 0..lanes {
+    var empty = ~@occupied[block][lane]
+    while empty != 0 and taken < records.size {
+      row = empty.trailing_zeros()
+      words[row][lane] = records[taken]
+      filled[lane] |= u64(1) << row
+      empty &= empty - 1
+      taken += 1
+    }
+  }
+
+  blocks.transpose(edit words)
+  for bit in 0..word_bits {
+    @columns[bit][block] = blocks.union(blocks.without(@columns[bit][block], filled), words[bit])
+  }
+
+  @occupied[block] = blocks.union(@occupied[block], filled)
+  taken
+}
+
+// Tags the stored words that match, and no others.
+pub simd fn Memory.search(edit self, pattern: Pattern) {
+  @responders.clear()
+  for block in reverse 0..@occupied.size {
+    slots = matching(@columns, block, @occupied[block], pattern)
+    if not blocks.is_empty(slots) { @responders.push(Tags { block, slots }) }
+  }
+}
+
+// Returns those of a block's slots whose words match.
+inline fn matching(
+  columns: [List<Line>; word_bits],
+  block: Size,
+  among: Line,
+  pattern: Pattern,
+) -> Line {
+  var slots = among, bits_left = pattern.mask, compared = 0
+  while bits_left != 0 {
+    bit = bits_left.trailing_zeros()
+    line = columns[bit][block]
+    flip = if (pattern.bits >> bit) & 1 == 1 { 0 } else { u64.max_value() }
+    for lane in 0..lanes { slots[lane] &= line[lane] ^ flip }
+    bits_left &= bits_left - 1
+    compared += 1
+
+    // Testing after every column would be mispredicted more often, and makes a search 60% slower.
+    if compared % 4 == 0 and blocks.is_empty(slots) { break }
+  }
+
+  slots
+}
+
+pub fn Memory.responder_count(self) -> Int { @responders.sum(tags => blocks.count(tags.slots)) }
+
+// Appends every responder's word, in storage order.
+pub fn Memory.read_all(self, edit out: List<u64>) {
+  for tags in reverse @responders { @read_block(tags.block, tags.slots, edit out) }
+}
+
+// Returns every stored word, in storage order.
+pub fn Memory.words(self) -> List<u64> {
+  var out = List<u64>()
+  out.reserve(@size)
+  for block, slots in @occupied { @read_block(block, slots, edit out) }
+  out
+}
+
+simd fn Memory.read_block(self, block: Size, slots: Line, edit out: List<u64>) {
+  if blocks.count(slots) <= few_responders {
+    for lane in 0..lanes {
+      blocks.each_bit(slots[lane], row => out.push(@word_at(block, lane, row)))
+    }
+
+    return
+  }
+
+  var words: Block = [no_slots; word_bits]
+  for bit in 0..word_bits { words[bit] = @columns[bit][block] }
+  blocks.transpose(edit words)
+  for lane in 0..lanes {
+    blocks.each_bit(slots[lane], row => out.push(words[row][lane]))
+  }
+}
+
+inline fn Memory.word_at(self, block: Size, lane: Int, row: Int) -> u64 {
+  var word: u64 = 0
+  for bit in 0..word_bits { word |= ((@columns[bit][block][lane] >> row) & 1) << bit }
+  word
+}
