@@ -39,6 +39,15 @@ pub inline fn without(line: Line, others: Line) -> Line {
   rest
 }
 
+pub inline fn first_lane(line: Line) -> Int? { line.find_where(bits => bits != 0) }
+
+// Returns just the first of a line's slots, if it has any.
+pub inline fn first_only(line: Line) -> Line {
+  var first = no_slots
+  if first_lane(line) is some(lane) { first[lane] = line[lane] & ~(line[lane] - 1) }
+  first
+}
+
 // Calls visit with the position of each bit that's set, lowest first.
 pub inline fn each_bit(bits: u64, visit: fn(Int)) {
   var left = bits

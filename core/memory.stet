@@ -88,6 +88,19 @@ pub simd fn Memory.search(edit self, pattern: Pattern) {
   }
 }
 
+// Untags the responders that don't match.
+pub simd fn Memory.narrow(edit self, pattern: Pattern) {
+  var kept: Size = 0
+  for at in 0..@responders.size {
+    block = @responders[at].block
+    slots = matching(@columns, block, @responders[at].slots, pattern)
+    @responders[kept] = Tags { block, slots }
+    kept += Int(not blocks.is_empty(slots))
+  }
+
+  @responders.truncate(kept)
+}
+
 // Returns those of a block's slots whose words match.
 inline fn matching(
   columns: [List<Line>; word_bits],
@@ -110,6 +123,51 @@ inline fn matching(
 
   slots
 }
+
+// Sets the masked bits of every responder to the pattern's.
+pub simd fn Memory.write(edit self, pattern: Pattern) {
+  blocks.each_bit(pattern.mask, bit => {
+    edit column = @columns[bit]
+    if (pattern.bits >> bit) & 1 == 1 {
+      for tags in @responders {
+        column[tags.block] = blocks.union(column[tags.block], tags.slots)
+      }
+    } else {
+      for tags in @responders {
+        column[tags.block] = blocks.without(column[tags.block], tags.slots)
+      }
+    }
+  })
+}
+
+// Empties every responder's slot.
+pub simd fn Memory.erase(edit self) {
+  for tags in @responders {
+    @occupied[tags.block] = blocks.without(@occupied[tags.block], tags.slots)
+    @first_open = min(@first_open, tags.block)
+    @size -= blocks.count(tags.slots)
+  }
+
+  @responders.clear()
+}
+
+// Untags every responder but the first.
+pub fn Memory.keep_first(edit self) {
+  first = @responders.pop() else return
+  @responders.clear()
+  @responders.push(Tags { block: first.block, slots: blocks.first_only(first.slots) })
+}
+
+// Untags the first responder, and returns its word.
+pub fn Memory.read_next(edit self) -> u64? {
+  Tags { block, slots } = try @responders.pop()
+  lane = blocks.first_lane(slots) else panic("a listed block has a responder")
+  rest = blocks.without(slots, blocks.first_only(slots))
+  if not blocks.is_empty(rest) { @responders.push(Tags { block, slots: rest }) }
+  @word_at(block, lane, slots[lane].trailing_zeros())
+}
+
+pub fn Memory.has_responders(self) -> Bool { not @responders.is_empty() }
 
 pub fn Memory.responder_count(self) -> Int { @responders.sum(tags => blocks.count(tags.slots)) }
 

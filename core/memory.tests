@@ -49,3 +49,59 @@ test "slots that were never filled don't match" {
   memory.search(each(anything, Pattern { bits: 0, mask: u64.max_value() }))
   expect memory.responder_count() == size
 }
+
+test "a write changes only the masked bits of tagged words" (seed: u64, bits: u64, mask: u64) {
+  words = random_words(700, seed)
+  var memory = holding(words)
+  memory.search(Pattern { bits: 1, mask: 1 })
+  memory.write(Pattern { bits, mask })
+  for at, word in memory.words() {
+    if words[at] & 1 == 1 {
+      expect word & mask == bits & mask and word & ~mask == words[at] & ~mask
+    } else {
+      expect word == words[at]
+    }
+  }
+}
+
+test "stepping visits each responder once, in storage order" (seed: u64, mask: u8) {
+  words = random_words(1100, seed)
+  var memory = holding(words), visited = List<u64>()
+  memory.search(Pattern { bits: 0, mask })
+  while memory.read_next() is some(word) { visited.push(word) }
+  expect visited == words.filter(word => word & u64(mask) == 0)
+  expect not memory.has_responders() and memory.words() == words
+}
+
+test "narrowing keeps the responders that match both patterns" (seed: u64, first: u8, second: u8) {
+  words = random_words(1100, seed)
+  var memory = holding(words)
+  memory.search(Pattern { bits: 0, mask: first })
+  memory.narrow(Pattern { bits: 0, mask: second })
+  expected = words.filter(word => word & u64(first | second) == 0)
+  expect memory.responder_words() == expected
+  memory.keep_first()
+  expect memory.responder_words() == expected.first_items(1)
+}
+
+test "an erased word doesn't match, though its bits are still in the columns" {
+  var memory = holding([5, 6, 5])
+  memory.search(Pattern { bits: 5, mask: 7 })
+  memory.erase()
+  expect memory.size == 1 and not memory.has_responders()
+  memory.search(Pattern { bits: 5, mask: 7 })
+  expect memory.responder_words() == []
+  memory.search(anything)
+  expect memory.responder_words() == [6]
+}
+
+test "new records fill the empty slots in order, and inherit no bits or tags" {
+  var memory = holding(List.filled_by(1100, at => if at % 550 == 3 { u64.max_value() } else { 2 }))
+  memory.search(Pattern { bits: 1, mask: 1 })
+  memory.erase()
+  memory.search(anything)
+  memory.load([7, 8, 9])
+  var expected = List.filled(1101, u64(2))
+  (expected[3], expected[553], expected[1100]) = (7, 8, 9)
+  expect memory.words() == expected and memory.responder_count() == 1098
+}
