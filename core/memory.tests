@@ -1,10 +1,5 @@
-import random
 import ../patterns { anything }
-
-fn random_words(count: Size, seed: u64) -> List<u64> {
-  var rng = random.new(seed)
-  List.filled_by(count, _ => rng.next())
-}
+import ../tests/helpers { random_words }
 
 fn holding(words: [u64]) -> Memory {
   var memory = Memory.new()

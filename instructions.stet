@@ -1,0 +1,124 @@
+// The instruction set, and its bytes. An instruction is a one-byte opcode and then its operand, if
+// it has one. Numbers are little-endian.
+//
+//   pattern   8 bytes of bits, and then 8 bytes of mask
+//   distance  4 bytes, signed. It counts instructions, from the jump itself
+//
+// Jumps are relative, so two programs can be joined by joining their bytes.
+
+// Programs can come from anywhere, so no bytes may crash the decoder.
+must not panic
+
+import cursor { Cursor }
+import ./patterns { Pattern }
+
+pub type Instruction =
+  | search(Pattern)  // Tags the stored words that match, and no others.
+  | narrow(Pattern)  // Untags the responders that don't match.
+  | write(Pattern)   // Sets the masked bits of every responder.
+  | erase            // Empties every responder's slot.
+  | keep_first       // Untags every responder but the first.
+  | read_next        // Selects the first responder, if there is one, and untags it.
+  | read_all         // Selects every responder, in storage order, and leaves them tagged.
+  | jump(i32)
+  | jump_if_any(i32)  // Jumps if there's a responder.
+  | jump_if_none(i32)
+
+pub type Problem = unknown_opcode | truncated | jump_out_of_range
+
+// The offset is that of the faulty instruction's first byte.
+pub data InvalidProgram { offset: Size, problem: Problem }
+
+InvalidProgram is Shown {
+  fn text(self) -> Text {
+    match @problem {
+      :unknown_opcode => "the instruction at byte {@offset} has an unknown opcode"
+      :truncated => "the instruction at byte {@offset} is cut short"
+      :jump_out_of_range => "the instruction at byte {@offset} jumps outside the program"
+    }
+  }
+}
+
+pub fn encode(program: [Instruction]) -> List<u8> {
+  var bytes = List<u8>()
+  for instruction in program {
+    match instruction {
+      :search(pattern) => put_pattern(edit bytes, 0x01, pattern)
+      :narrow(pattern) => put_pattern(edit bytes, 0x02, pattern)
+      :write(pattern) => put_pattern(edit bytes, 0x10, pattern)
+      :erase => bytes.push(0x11)
+      :keep_first => bytes.push(0x20)
+      :read_next => bytes.push(0x21)
+      :read_all => bytes.push(0x22)
+      :jump(distance) => put_jump(edit bytes, 0x30, distance)
+      :jump_if_any(distance) => put_jump(edit bytes, 0x31, distance)
+      :jump_if_none(distance) => put_jump(edit bytes, 0x32, distance)
+    }
+  }
+
+  bytes
+}
+
+fn put_pattern(edit bytes: List<u8>, opcode: u8, pattern: Pattern) {
+  bytes.push(opcode)
+  bytes.put_le64(pattern.bits)
+  bytes.put_le64(pattern.mask)
+}
+
+fn put_jump(edit bytes: List<u8>, opcode: u8, distance: i32) {
+  bytes.push(opcode)
+  bytes.put_le32(u32.wrap(distance))
+}
+
+pub fn decode(bytes: [u8]) -> List<Instruction> fails InvalidProgram {
+  // Every jump lands on an instruction, or just after the last one, which ends the run.
+  claim if succeeds {
+    every at, instruction in result {
+      if instruction is :jump(distance) | :jump_if_any(distance) | :jump_if_none(distance) {
+        0 <= at + distance <= result.size
+      }
+    }
+  }
+
+  var program = List<Instruction>(), offsets = List<Size>(), input = cursor.new(bytes)
+  while not input.is_at_end() {
+    offset = input.position()
+    found = read_instruction(edit input) catch _ {
+      fail InvalidProgram { offset, problem: :truncated }
+    }
+
+    program.push(found else fail InvalidProgram { offset, problem: :unknown_opcode })
+    offsets.push(offset)
+  }
+
+  for at, instruction in program {
+    if instruction is :jump(distance) | :jump_if_any(distance) | :jump_if_none(distance) {
+      if not (0 <= at + distance <= program.size) {
+        fail InvalidProgram { offset: offsets[at], problem: :jump_out_of_range }
+      }
+    }
+  }
+
+  program
+}
+
+// Returns none for an unknown opcode. Zero is one, so a buffer that was never filled is refused.
+fn read_instruction(edit input: Cursor) -> Instruction? fails cursor.Error {
+  match input.u8() {
+    0x01 => :search(read_pattern(edit input))
+    0x02 => :narrow(read_pattern(edit input))
+    0x10 => :write(read_pattern(edit input))
+    0x11 => :erase
+    0x20 => :keep_first
+    0x21 => :read_next
+    0x22 => :read_all
+    0x30 => :jump(i32.wrap(input.le32()))
+    0x31 => :jump_if_any(i32.wrap(input.le32()))
+    0x32 => :jump_if_none(i32.wrap(input.le32()))
+    else => none
+  }
+}
+
+fn read_pattern(edit input: Cursor) -> Pattern fails cursor.Error {
+  Pattern { bits: input.le64(), mask: input.le64() }
+}
