@@ -1,0 +1,70 @@
+const odd = Pattern { bits: 1, mask: 1 }
+
+fn holding(records: [u64]) -> Machine {
+  var machine = Machine.new()
+  machine.load(records)
+  machine
+}
+
+test "a program rewrites its responders, and reports them with its passes" {
+  var machine = holding([0x11, 0x22, 0x33])
+  outcome =
+    machine.run(encode([:search(odd), :write(Pattern { bits: 0xaf, mask: 0xf0 }), :read_all]))
+  expect outcome == Outcome { selected: [0xa1, 0xa3], passes: Passes { compares: 1, writes: 1 } }
+  expect machine.records() == [0xa1, 0x22, 0xa3]
+}
+
+test "a loop steps through the responders" {
+  var machine = holding([7, 2, 3, 7])
+  outcome = machine.run(encode([:search(odd), :read_next, :jump_if_any(-1)]))
+  expect outcome == Outcome { selected: [7, 3, 7], passes: Passes { compares: 1 } }
+  expect machine.responder_count() == 0
+}
+
+test "tags last between runs, so the caller can step too" {
+  var machine = holding([7, 2, 3])
+  _ = machine.run(encode([:search(odd)]))
+  machine.load([5])
+  answers: List<List<u64>> = [[7], [3], []]
+  for expected in answers {
+    expect machine.run(encode([:read_next])).selected == expected
+  }
+}
+
+test "an empty machine has no responders, but its passes still count" {
+  var machine = Machine.new()
+  outcome = machine.run(encode([:search(anything), :keep_first, :write(odd), :read_all, :erase]))
+  expect outcome == Outcome { passes: Passes { compares: 1, writes: 2 } }
+}
+
+test "no part of an invalid program runs" {
+  var machine = holding([1, 2])
+  expect machine.run(encode([:search(anything), :erase]) + [0xff]) fails InvalidProgram {
+    offset: 18,
+    ..,
+  }
+
+  expect machine.records() == [1, 2] and machine.responder_count() == 0
+}
+
+test "max_steps stops an endless loop, and what was selected isn't lost" {
+  var machine = holding([1, 3])
+  program = encode([:search(odd), :read_next, :jump(0)])
+  expect machine.run(program, max_steps: 99) fails OutOfSteps {
+    max_steps: 99,
+    so_far: Outcome { selected: [1], .. },
+  }
+
+  expect machine.responder_count() == 1
+}
+
+test "a program may use all of its steps" {
+  var machine = holding([1])
+  program = encode([:search(odd), :read_all])
+  expect machine.run(program, max_steps: 2).selected == [1]
+  expect machine.run(program, max_steps: 1) fails OutOfSteps { .. }
+  expect machine.run([], max_steps: 0) == Outcome {}
+}
+
+expect "{InvalidProgram { offset: 3, problem: :truncated }}"
+  == "the instruction at byte 3 is cut short"
