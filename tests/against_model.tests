@@ -1,0 +1,74 @@
+import associative { Instruction, Machine, OutOfSteps, Pattern, encode }
+import random
+import ./helpers { random_words, with_jumps_inside }
+import ./model { Model }
+
+const max_steps = 30
+
+fn expect_same_run(edit machine: Machine, edit model: Model, program: [Instruction]) {
+  (expected, has_ended) = model.run(program, max_steps)
+  if has_ended {
+    expect machine.run(encode(program), max_steps) == expected
+  } else {
+    expect machine.run(encode(program), max_steps) fails OutOfSteps { so_far, .. }
+      and so_far == expected
+  }
+
+  expect machine.records() == model.records()
+  expect machine.record_count() == model.records().size
+  expect machine.responder_count() == model.responders().size
+  expect machine.run(encode([:read_all])).selected == model.responders()
+}
+
+test "generated programs run as they do on the model" (
+  records: List<u64>,
+  programs: List<List<Instruction>>,
+) {
+  var machine = Machine.new(), model = Model.new()
+  for program in programs {
+    machine.load(records)
+    model.load(records)
+    expect_same_run(edit machine, edit model, with_jumps_inside(program))
+  }
+}
+
+// Most masks have only a few bits, so that anything from all of the words to none of them respond.
+fn random_pattern(edit rng: random.Rng) -> Pattern {
+  var mask: u64 = if rng.below(20) == 0 { rng.next() } else { 0 }
+  for _ in 0..rng.below(if rng.chance(0.7) { 3 } else { 12 }) { mask |= u64(1) << rng.below(64) }
+  Pattern { bits: rng.next(), mask }
+}
+
+fn random_instruction(edit rng: random.Rng) -> Instruction {
+  pattern = random_pattern(edit rng)
+  distance = i32(rng.below(100))
+  choices: List<Instruction> = [
+    :search(pattern),
+    :search(pattern),
+    :search(pattern),
+    :narrow(pattern),
+    :write(pattern),
+    :write(pattern),
+    :erase,
+    :keep_first,
+    :read_next,
+    :read_all,
+    :jump(distance),
+    :jump_if_any(distance),
+    :jump_if_none(distance),
+  ]
+
+  choices[rng.below(choices.size)]
+}
+
+// Generated lists are too short to fill a block.
+test "so do programs on several blocks, with holes that are filled again" (seed: u64) {
+  var rng = random.new(seed), machine = Machine.new(), model = Model.new()
+  for round in 0..5 {
+    records = random_words(rng.below(if round == 0 { 1600 } else { 300 }), rng.next())
+    machine.load(records)
+    model.load(records)
+    program = List.filled_by(rng.below(12), _ => random_instruction(edit rng))
+    expect_same_run(edit machine, edit model, with_jumps_inside(program))
+  }
+}

@@ -1,0 +1,74 @@
+// A plain machine, written from SPEC.md and the README's table of instructions. It keeps a list of
+// slots and looks at them one at a time, and calls none of the package's code.
+
+import associative { Instruction, Outcome, Pattern }
+
+type Slot { word: u64?, is_tagged: Bool = false }
+
+pub type Model { slots: List<Slot> }
+
+pub fn Model.new() -> Model { Model { slots: [] } }
+
+fn matches(slot: Slot, pattern: Pattern) -> Bool {
+  slot.word is some(word) and word & pattern.mask == pattern.bits & pattern.mask
+}
+
+pub fn Model.load(edit self, records: [u64]) {
+  var at = 0
+  for record in records {
+    while at < @slots.size and @slots[at].word is not none { at += 1 }
+    if at == @slots.size { @slots.push(Slot { word: record }) } else { @slots[at].word = record }
+  }
+}
+
+pub fn Model.records(self) -> List<u64> { @slots.filter_map(slot => slot.word) }
+
+pub fn Model.responders(self) -> List<u64> {
+  @slots.filter_map(slot => if slot.is_tagged { slot.word } else { none })
+}
+
+// Returns the outcome so far, and whether the program ended.
+pub fn Model.run(edit self, program: [Instruction], max_steps: Int) -> (Outcome, Bool) {
+  var outcome = Outcome {}, next = 0
+  for _ in 0..max_steps {
+    if next == program.size { break }
+    at = next
+    next += 1
+    first = @slots.find_where(slot => slot.is_tagged)
+    match program[at] {
+      :search(pattern) => {
+        outcome.passes.compares += 1
+        for edit slot in @slots { slot.is_tagged = matches(slot, pattern) }
+      }
+      :narrow(pattern) => {
+        outcome.passes.compares += 1
+        for edit slot in @slots { slot.is_tagged = slot.is_tagged and matches(slot, pattern) }
+      }
+      :write(pattern) => {
+        outcome.passes.writes += 1
+        for edit slot in @slots {
+          if slot.is_tagged and slot.word is some(word) {
+            slot.word = (word & ~pattern.mask) | (pattern.bits & pattern.mask)
+          }
+        }
+      }
+      :erase => {
+        outcome.passes.writes += 1
+        for edit slot in @slots {
+          if slot.is_tagged { slot = Slot { word: none } }
+        }
+      }
+      :keep_first => for index, edit slot in @slots { slot.is_tagged = index == first }
+      :read_next => if first is some(index) {
+        outcome.selected.push(@responders()[0])
+        @slots[index].is_tagged = false
+      }
+      :read_all => outcome.selected.extend(@responders())
+      :jump(distance) => next = at + distance
+      :jump_if_any(distance) => if first is not none { next = at + distance }
+      :jump_if_none(distance) => if first is none { next = at + distance }
+    }
+  }
+
+  (outcome, next == program.size)
+}
