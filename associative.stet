@@ -11,6 +11,7 @@ import ./patterns
 pub type Problem = instructions.Problem
 
 pub type Pattern = patterns.Pattern
+pub type Field = patterns.Field
 pub type Instruction = instructions.Instruction
 pub type InvalidProgram = instructions.InvalidProgram
 
@@ -79,6 +80,7 @@ fn Machine.execute(edit self, instruction: Instruction, at: Int, edit outcome: O
   match instruction {
     :search(pattern) => @memory.search(pattern)
     :narrow(pattern) => @memory.narrow(pattern)
+    :prefer(pattern) => @memory.prefer(pattern)
     :write(pattern) => @memory.write(pattern)
     :erase => @memory.erase()
     :keep_first => @memory.keep_first()
@@ -94,7 +96,7 @@ fn Machine.execute(edit self, instruction: Instruction, at: Int, edit outcome: O
 
 fn Passes.count(edit self, instruction: Instruction) {
   match instruction {
-    :search(_) | :narrow(_) => @compares += 1
+    :search(_) | :narrow(_) | :prefer(_) => @compares += 1
     :write(_) | :erase => @writes += 1
     :keep_first | :read_next | :read_all | :jump(_) | :jump_if_any(_) | :jump_if_none(_) => {}
   }

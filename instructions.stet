@@ -15,6 +15,7 @@ import ./patterns { Pattern }
 pub type Instruction =
   | search(Pattern)  // Tags the stored words that match, and no others.
   | narrow(Pattern)  // Untags the responders that don't match.
+  | prefer(Pattern)  // Untags the responders that don't match, unless that's all of them.
   | write(Pattern)   // Sets the masked bits of every responder.
   | erase            // Empties every responder's slot.
   | keep_first       // Untags every responder but the first.
@@ -45,6 +46,7 @@ pub fn encode(program: [Instruction]) -> List<u8> {
     match instruction {
       :search(pattern) => put_pattern(edit bytes, 0x01, pattern)
       :narrow(pattern) => put_pattern(edit bytes, 0x02, pattern)
+      :prefer(pattern) => put_pattern(edit bytes, 0x03, pattern)
       :write(pattern) => put_pattern(edit bytes, 0x10, pattern)
       :erase => bytes.push(0x11)
       :keep_first => bytes.push(0x20)
@@ -107,6 +109,7 @@ fn read_instruction(edit input: Cursor) -> Instruction? fails cursor.Error {
   match input.u8() {
     0x01 => :search(read_pattern(edit input))
     0x02 => :narrow(read_pattern(edit input))
+    0x03 => :prefer(read_pattern(edit input))
     0x10 => :write(read_pattern(edit input))
     0x11 => :erase
     0x20 => :keep_first

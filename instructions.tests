@@ -8,6 +8,7 @@ test "every instruction's bytes, worked by hand" {
   cases: List<(Instruction, List<u8>)> = [
     (:search(sample), [0x01] + sample_bytes),
     (:narrow(sample), [0x02] + sample_bytes),
+    (:prefer(sample), [0x03] + sample_bytes),
     (:write(sample), [0x10] + sample_bytes),
     (:erase, [0x11]),
     (:keep_first, [0x20]),

@@ -90,15 +90,30 @@ pub simd fn Memory.search(edit self, pattern: Pattern) {
 
 // Untags the responders that don't match.
 pub simd fn Memory.narrow(edit self, pattern: Pattern) {
+  kept = @move_matches_forward(pattern)
+  @responders.truncate(kept)
+}
+
+// Untags the responders that don't match, unless that's all of them.
+pub simd fn Memory.prefer(edit self, pattern: Pattern) {
+  kept = @move_matches_forward(pattern)
+  if kept > 0 { @responders.truncate(kept) }
+}
+
+// Overwrites the start of the list of responders with those that match, and returns how many blocks
+// they're in. So if none match, the list is as it was.
+inline fn Memory.move_matches_forward(edit self, pattern: Pattern) -> Size {
   var kept: Size = 0
   for at in 0..@responders.size {
     block = @responders[at].block
     slots = matching(@columns, block, @responders[at].slots, pattern)
-    @responders[kept] = Tags { block, slots }
-    kept += Int(not blocks.is_empty(slots))
+    if not blocks.is_empty(slots) {
+      @responders[kept] = Tags { block, slots }
+      kept += 1
+    }
   }
 
-  @responders.truncate(kept)
+  kept
 }
 
 // Returns those of a block's slots whose words match.

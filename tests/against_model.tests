@@ -47,6 +47,7 @@ fn random_instruction(edit rng: random.Rng) -> Instruction {
     :search(pattern),
     :search(pattern),
     :narrow(pattern),
+    :prefer(pattern),
     :write(pattern),
     :write(pattern),
     :erase,

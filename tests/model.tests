@@ -27,6 +27,10 @@ pub fn Model.responders(self) -> List<u64> {
   @slots.filter_map(slot => if slot.is_tagged { slot.word } else { none })
 }
 
+fn Model.narrow(edit self, pattern: Pattern) {
+  for edit slot in @slots { slot.is_tagged = slot.is_tagged and matches(slot, pattern) }
+}
+
 // Returns the outcome so far, and whether the program ended.
 pub fn Model.run(edit self, program: [Instruction], max_steps: Int) -> (Outcome, Bool) {
   var outcome = Outcome {}, next = 0
@@ -42,7 +46,11 @@ pub fn Model.run(edit self, program: [Instruction], max_steps: Int) -> (Outcome,
       }
       :narrow(pattern) => {
         outcome.passes.compares += 1
-        for edit slot in @slots { slot.is_tagged = slot.is_tagged and matches(slot, pattern) }
+        @narrow(pattern)
+      }
+      :prefer(pattern) => {
+        outcome.passes.compares += 1
+        if @slots.any(slot => slot.is_tagged and matches(slot, pattern)) { @narrow(pattern) }
       }
       :write(pattern) => {
         outcome.passes.writes += 1

@@ -1,0 +1,34 @@
+import ./associative { Machine, Outcome, Passes, anything, encode }
+import ./tests/helpers { random_words }
+
+const odd = Pattern { bits: 1, mask: 1 }
+const whole_word = Field { start: 0, width: 64 }
+
+// Runs a routine on the records that match, and selects the responders that it leaves.
+fn left_by(routine: [Instruction], records: [u64], among: Pattern = anything) -> Outcome {
+  var machine = Machine.new()
+  machine.load(records)
+  machine.run(encode([:search(among)]) + encode(routine) + encode([:read_all]))
+}
+
+test "the minimum and maximum keep their ties, and take a compare for each bit" {
+  records: List<u64> = [0x15, 0x23, 0x3c, 0x43, 0x5c]
+  low = Field { start: 0, width: 4 }
+  expect left_by(minimum(low), records)
+    == Outcome { selected: [0x23, 0x43], passes: Passes { compares: 5 } }
+  expect left_by(maximum(low), records).selected == [0x3c, 0x5c]
+}
+
+expect left_by(minimum(whole_word), []).selected == []
+expect left_by(minimum(whole_word), [u64.max_value()]).selected == [u64.max_value()]
+expect left_by(maximum(whole_word), [1, 1 << 63, 0]).selected == [1 << 63]
+
+test "they agree with a plain scan of the responders" (field: Field, extra: List<u64>, seed: u64) {
+  records = random_words(600, seed) + extra
+  candidates = records.filter(word => word & 1 == 1)
+  keys = candidates.map(word => field.get(word))
+  expect left_by(minimum(field), records, odd).selected
+    == candidates.filter(word => field.get(word) == keys.min())
+  expect left_by(maximum(field), records, odd).selected
+    == candidates.filter(word => field.get(word) == keys.max())
+}
