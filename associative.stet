@@ -4,7 +4,7 @@
 
 pub module
 
-import ./core/memory { Memory }
+import ./core/memory { Memory, SetAside }
 import ./instructions
 import ./patterns
 
@@ -61,13 +61,13 @@ pub fn Machine.run(edit self, program: [u8], max_steps: Size? = none) -> Outcome
   claim if fails InvalidProgram(_) { identical(self, old self) }
 
   code = instructions.decode(program)
-  var outcome = Outcome {}, at = 0, steps = 0
+  var outcome = Outcome {}, aside = SetAside.new(), at = 0, steps = 0
   while at < code.size {
     if max_steps is some(limit) and steps == limit {
       fail OutOfSteps { max_steps: limit, so_far: outcome }
     }
 
-    at = @execute(code[at], at, edit outcome)
+    at = @execute(code[at], at, edit outcome, edit aside)
     steps += 1
   }
 
@@ -75,12 +75,19 @@ pub fn Machine.run(edit self, program: [u8], max_steps: Size? = none) -> Outcome
 }
 
 // Returns the position of the instruction to run next.
-fn Machine.execute(edit self, instruction: Instruction, at: Int, edit outcome: Outcome) -> Int {
+fn Machine.execute(
+  edit self,
+  instruction: Instruction,
+  at: Int,
+  edit outcome: Outcome,
+  edit aside: SetAside,
+) -> Int {
   outcome.passes.count(instruction)
   match instruction {
     :search(pattern) => @memory.search(pattern)
     :narrow(pattern) => @memory.narrow(pattern)
     :prefer(pattern) => @memory.prefer(pattern)
+    :split(pattern) => @memory.split(pattern, edit aside, label: at + 1)
     :write(pattern) => @memory.write(pattern)
     :erase => @memory.erase()
     :keep_first => @memory.keep_first()
@@ -89,6 +96,7 @@ fn Machine.execute(edit self, instruction: Instruction, at: Int, edit outcome: O
     :jump(distance) => return at + distance
     :jump_if_any(distance) => if @memory.has_responders() { return at + distance }
     :jump_if_none(distance) => if not @memory.has_responders() { return at + distance }
+    :resume => if @memory.resume(edit aside) is some(after_split) { return after_split }
   }
 
   at + 1
@@ -96,8 +104,9 @@ fn Machine.execute(edit self, instruction: Instruction, at: Int, edit outcome: O
 
 fn Passes.count(edit self, instruction: Instruction) {
   match instruction {
-    :search(_) | :narrow(_) | :prefer(_) => @compares += 1
+    :search(_) | :narrow(_) | :prefer(_) | :split(_) => @compares += 1
     :write(_) | :erase => @writes += 1
-    :keep_first | :read_next | :read_all | :jump(_) | :jump_if_any(_) | :jump_if_none(_) => {}
+    :keep_first | :read_next | :read_all => {}
+    :jump(_) | :jump_if_any(_) | :jump_if_none(_) | :resume => {}
   }
 }

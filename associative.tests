@@ -68,3 +68,29 @@ test "a program may use all of its steps" {
 
 expect "{InvalidProgram { offset: 3, problem: :truncated }}"
   == "the instruction at byte 3 is cut short"
+
+test "resume goes back to the split, with the responders that it set aside" {
+  var machine = holding([2, 3, 4, 5])
+  outcome = machine.run(encode([:search(anything), :split(odd), :read_all, :resume]))
+  expect outcome == Outcome { selected: [3, 5, 2, 4], passes: Passes { compares: 2 } }
+}
+
+test "a split sets nothing aside if all of the responders match, or none do" {
+  records: List<u64> = each([1, 3], [2, 4])
+  var machine = holding(records)
+  expect machine.run(encode([:search(anything), :split(odd), :read_all, :resume])).selected
+    == records
+}
+
+test "a word that's erased while it's set aside doesn't come back" {
+  var machine = holding([1, 2, 4])
+  two = Pattern { bits: 2, mask: 2 }
+  program = encode([:search(anything), :split(odd), :read_all, :search(two), :erase, :resume])
+  expect machine.run(program).selected == [1, 4]
+}
+
+test "groups don't outlast their run" {
+  var machine = holding([1, 2])
+  _ = machine.run(encode([:search(anything), :split(odd)]))
+  expect machine.run(encode([:resume, :read_all])).selected == [1]
+}

@@ -16,6 +16,7 @@ pub type Instruction =
   | search(Pattern)  // Tags the stored words that match, and no others.
   | narrow(Pattern)  // Untags the responders that don't match.
   | prefer(Pattern)  // Untags the responders that don't match, unless that's all of them.
+  | split(Pattern)   // The same, but any that it untags are set aside as a group.
   | write(Pattern)   // Sets the masked bits of every responder.
   | erase            // Empties every responder's slot.
   | keep_first       // Untags every responder but the first.
@@ -24,6 +25,9 @@ pub type Instruction =
   | jump(i32)
   | jump_if_any(i32)  // Jumps if there's a responder.
   | jump_if_none(i32)
+  // Makes the group that was set aside last the responders, and goes back to just after its split.
+  // It does nothing if there's none. Groups are dropped when the run ends.
+  | resume
 
 pub type Problem = unknown_opcode | truncated | jump_out_of_range
 
@@ -47,6 +51,7 @@ pub fn encode(program: [Instruction]) -> List<u8> {
       :search(pattern) => put_pattern(edit bytes, 0x01, pattern)
       :narrow(pattern) => put_pattern(edit bytes, 0x02, pattern)
       :prefer(pattern) => put_pattern(edit bytes, 0x03, pattern)
+      :split(pattern) => put_pattern(edit bytes, 0x04, pattern)
       :write(pattern) => put_pattern(edit bytes, 0x10, pattern)
       :erase => bytes.push(0x11)
       :keep_first => bytes.push(0x20)
@@ -55,6 +60,7 @@ pub fn encode(program: [Instruction]) -> List<u8> {
       :jump(distance) => put_jump(edit bytes, 0x30, distance)
       :jump_if_any(distance) => put_jump(edit bytes, 0x31, distance)
       :jump_if_none(distance) => put_jump(edit bytes, 0x32, distance)
+      :resume => bytes.push(0x33)
     }
   }
 
@@ -110,6 +116,7 @@ fn read_instruction(edit input: Cursor) -> Instruction? fails cursor.Error {
     0x01 => :search(read_pattern(edit input))
     0x02 => :narrow(read_pattern(edit input))
     0x03 => :prefer(read_pattern(edit input))
+    0x04 => :split(read_pattern(edit input))
     0x10 => :write(read_pattern(edit input))
     0x11 => :erase
     0x20 => :keep_first
@@ -118,6 +125,7 @@ fn read_instruction(edit input: Cursor) -> Instruction? fails cursor.Error {
     0x30 => :jump(i32.wrap(input.le32()))
     0x31 => :jump_if_any(i32.wrap(input.le32()))
     0x32 => :jump_if_none(i32.wrap(input.le32()))
+    0x33 => :resume
     else => none
   }
 }

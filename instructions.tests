@@ -9,6 +9,7 @@ test "every instruction's bytes, worked by hand" {
     (:search(sample), [0x01] + sample_bytes),
     (:narrow(sample), [0x02] + sample_bytes),
     (:prefer(sample), [0x03] + sample_bytes),
+    (:split(sample), [0x04] + sample_bytes),
     (:write(sample), [0x10] + sample_bytes),
     (:erase, [0x11]),
     (:keep_first, [0x20]),
@@ -17,6 +18,7 @@ test "every instruction's bytes, worked by hand" {
     (:jump(1), [0x30, 1, 0, 0, 0]),
     (:jump_if_any(0), [0x31, 0, 0, 0, 0]),
     (:jump_if_none(1), [0x32, 1, 0, 0, 0]),
+    (:resume, [0x33]),
   ]
 
   for (instruction, bytes) in cases {

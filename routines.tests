@@ -32,3 +32,40 @@ test "they agree with a plain scan of the responders" (field: Field, extra: List
   expect left_by(maximum(field), records, odd).selected
     == candidates.filter(word => field.get(word) == keys.max())
 }
+
+fn sorted_on_machine(key: Field, records: [u64], among: Pattern = anything) -> Outcome {
+  var machine = Machine.new()
+  machine.load(records)
+  outcome = machine.run(encode([:search(among)]) + encode(sort(key)))
+  expect machine.records() == records
+  outcome
+}
+
+test "a sort, worked by hand" {
+  // After the search, there's a compare for the empty prefix, and one each for 0 and 1.
+  outcome = sorted_on_machine(Field { start: 0, width: 2 }, [0x13, 0x20, 0x33, 0x41])
+  expect outcome == Outcome { selected: [0x20, 0x41, 0x13, 0x33], passes: Passes { compares: 4 } }
+}
+
+expect sorted_on_machine(whole_word, []).selected == []
+
+expect sorted_on_machine(whole_word, [u64.max_value(), 0, 1 << 63]).selected
+  == [0, 1 << 63, u64.max_value()]
+
+test "sorting is stable, and takes a compare for each prefix" (
+  key: Field,
+  extra: List<u64>,
+  seed: u64,
+) {
+  records = random_words(600, seed) + extra
+  candidates = records.filter(word => word & 1 == 1)
+  outcome = sorted_on_machine(key, records, odd)
+  expect outcome.selected == candidates.sorted_by(word => key.get(word))
+
+  var prefixes = 1
+  for dropped in 1..key.width {
+    prefixes += Set.of(candidates.map(word => key.get(word) >> dropped)).size
+  }
+
+  expect outcome.passes == Passes { compares: 1 + prefixes }
+}

@@ -32,6 +32,12 @@ pub inline fn union(line: Line, others: Line) -> Line {
   all
 }
 
+pub inline fn intersection(line: Line, others: Line) -> Line {
+  var common = no_slots
+  for lane in 0..lanes { common[lane] = line[lane] & others[lane] }
+  common
+}
+
 // Returns the slots of line that aren't in others.
 pub inline fn without(line: Line, others: Line) -> Line {
   var rest = no_slots

@@ -24,6 +24,15 @@ pub type Memory {
   pub readonly size: Size,
 }
 
+// A stack of groups of slots that have been untagged for now. The groups share one list, so that
+// setting one aside seldom allocates.
+pub type SetAside { tags: List<Tags>, groups: List<Group> }
+
+// A group's tags run from its start to the next group's.
+type Group { start: Size, label: Int }
+
+pub fn SetAside.new() -> SetAside { SetAside { tags: [], groups: [] } }
+
 pub fn Memory.new() -> Memory {
   Memory {
     columns: [List<Line>(); word_bits],
@@ -90,23 +99,51 @@ pub simd fn Memory.search(edit self, pattern: Pattern) {
 
 // Untags the responders that don't match.
 pub simd fn Memory.narrow(edit self, pattern: Pattern) {
-  kept = @move_matches_forward(pattern)
+  kept = @move_matches_forward(pattern, _ => {})
   @responders.truncate(kept)
 }
 
 // Untags the responders that don't match, unless that's all of them.
 pub simd fn Memory.prefer(edit self, pattern: Pattern) {
-  kept = @move_matches_forward(pattern)
+  kept = @move_matches_forward(pattern, _ => {})
   if kept > 0 { @responders.truncate(kept) }
 }
 
+// Does what prefer does. If that untags any responders, it sets them aside under the label.
+pub simd fn Memory.split(edit self, pattern: Pattern, edit aside: SetAside, label: Int) {
+  start = aside.tags.size
+  kept = @move_matches_forward(pattern, others => aside.tags.push(others))
+  if kept == 0 {
+    aside.tags.truncate(start)
+  } else {
+    @responders.truncate(kept)
+    if aside.tags.size > start { aside.groups.push(Group { start, label }) }
+  }
+}
+
+// Makes the group that was set aside last the responders, and returns its label.
+pub simd fn Memory.resume(edit self, edit aside: SetAside) -> Int? {
+  group = try aside.groups.pop()
+  @responders.clear()
+  for tags in aside.tags[group.start..] {
+    // A later search may have tagged some of them again, and had them erased.
+    slots = blocks.intersection(tags.slots, @occupied[tags.block])
+    if not blocks.is_empty(slots) { @responders.push(Tags { block: tags.block, slots }) }
+  }
+
+  aside.tags.truncate(group.start)
+  group.label
+}
+
 // Overwrites the start of the list of responders with those that match, and returns how many blocks
-// they're in. So if none match, the list is as it was.
-inline fn Memory.move_matches_forward(edit self, pattern: Pattern) -> Size {
+// they're in. So if none match, the list is as it was. Those that don't match go to on_others.
+inline fn Memory.move_matches_forward(edit self, pattern: Pattern, on_others: fn(Tags)) -> Size {
   var kept: Size = 0
   for at in 0..@responders.size {
     block = @responders[at].block
     slots = matching(@columns, block, @responders[at].slots, pattern)
+    others = blocks.without(@responders[at].slots, slots)
+    if not blocks.is_empty(others) { on_others(Tags { block, slots: others }) }
     if not blocks.is_empty(slots) {
       @responders[kept] = Tags { block, slots }
       kept += 1

@@ -48,6 +48,10 @@ fn random_instruction(edit rng: random.Rng) -> Instruction {
     :search(pattern),
     :narrow(pattern),
     :prefer(pattern),
+    :split(pattern),
+    :split(pattern),
+    :resume,
+    :resume,
     :write(pattern),
     :write(pattern),
     :erase,

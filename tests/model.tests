@@ -33,7 +33,7 @@ fn Model.narrow(edit self, pattern: Pattern) {
 
 // Returns the outcome so far, and whether the program ended.
 pub fn Model.run(edit self, program: [Instruction], max_steps: Int) -> (Outcome, Bool) {
-  var outcome = Outcome {}, next = 0
+  var outcome = Outcome {}, next = 0, groups = List<(List<Bool>, Int)>()
   for _ in 0..max_steps {
     if next == program.size { break }
     at = next
@@ -51,6 +51,18 @@ pub fn Model.run(edit self, program: [Instruction], max_steps: Int) -> (Outcome,
       :prefer(pattern) => {
         outcome.passes.compares += 1
         if @slots.any(slot => slot.is_tagged and matches(slot, pattern)) { @narrow(pattern) }
+      }
+      :split(pattern) => {
+        outcome.passes.compares += 1
+        others = @slots.map(slot => slot.is_tagged and not matches(slot, pattern))
+        if others.has(true) and @slots.any(slot => slot.is_tagged and matches(slot, pattern)) {
+          groups.push((others, next))
+          @narrow(pattern)
+        }
+      }
+      :resume => if groups.pop() is some((members, after_split)) {
+        for index, edit slot in @slots { slot.is_tagged = members[index] and slot.word is not none }
+        next = after_split
       }
       :write(pattern) => {
         outcome.passes.writes += 1
