@@ -3,7 +3,7 @@
 
 pub module
 
-import ./associative { Field, Instruction, Pattern }
+import ./associative { Field, Instruction, Pattern, anything }
 
 // Leaves tagged those of the responders that have the least number in the field, including ties. It
 // takes one compare for each bit of the field.
@@ -32,4 +32,77 @@ pub fn sort(field: Field) -> List<Instruction> {
 // Returns a mask for each bit of the field, most significant first.
 fn bits_from_top(field: Field) -> List<u64> {
   List.filled_by(field.width, at => u64(1) << (field.start + field.width - 1 - at))
+}
+
+pub type Bit = Int where 0 <= it < 64
+pub type InvalidLayout = overlap | addend_too_wide
+
+InvalidLayout is Shown {
+  fn text(self) -> Text {
+    match self {
+      :overlap => "the addend, the total, the carry and the condition can't share a bit"
+      :addend_too_wide => "the addend is wider than the total"
+    }
+  }
+}
+
+// The inputs for one bit of an addition.
+data Digits { carry: Bool, addend: Bool, total: Bool }
+
+// The four rows of a full adder's table that change the word. Each flips the total's bit, and
+// leaves a carry if that was set. The order matters, since a word that a row has rewritten
+// mustn't match a later one.
+const changing_rows = [
+  Digits { carry: false, addend: true, total: true },
+  Digits { carry: false, addend: true, total: false },
+  Digits { carry: true, addend: false, total: false },
+  Digits { carry: true, addend: false, total: true },
+]
+
+// Adds one field to another in every word that matches `among`, whatever is tagged. The total keeps
+// the sum's low bits, and the carry bit ends up set just where the sum didn't fit. No other bit
+// changes, but the tags do.
+//
+// It takes a compare and a write to clear the carry, four of each for every bit of the addend, and
+// two of each for every further bit of the total.
+pub fn add(addend: Field, total: Field, carry: Bit, among: Pattern = anything) -> List<Instruction>
+    fails InvalidLayout {
+  carry_bit = u64(1) << carry
+  if addend.width > total.width { fail :addend_too_wide }
+  if any_overlap([addend.mask(), total.mask(), carry_bit, among.mask]) { fail :overlap }
+
+  var program: List<Instruction> = [:search(among), :write(Pattern { bits: 0, mask: carry_bit })]
+  for place in 0..total.width {
+    total_bit = u64(1) << (total.start + place)
+
+    // Past its last bit, the addend is zero.
+    addend_bit = if place < addend.width { u64(1) << (addend.start + place) } else { 0 }
+    for row in changing_rows {
+      if row.addend and addend_bit == 0 { continue }
+      inputs = with_bit(with_bit(among, carry_bit, row.carry), addend_bit, row.addend)
+      program.push(:search(with_bit(inputs, total_bit, row.total)))
+      program.push(
+        :write(with_bit(with_bit(anything, carry_bit, row.total), total_bit, not row.total))
+      )
+    }
+  }
+
+  program
+}
+
+fn any_overlap(masks: [u64]) -> Bool {
+  var used: u64 = 0
+  for mask in masks {
+    if used & mask != 0 { return true }
+    used |= mask
+  }
+
+  false
+}
+
+fn with_bit(pattern: Pattern, bit: u64, is_set: Bool) -> Pattern {
+  Pattern {
+    bits: if is_set { pattern.bits | bit } else { pattern.bits & ~bit },
+    mask: pattern.mask | bit,
+  }
 }

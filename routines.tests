@@ -1,3 +1,4 @@
+import random
 import ./associative { Machine, Outcome, Passes, anything, encode }
 import ./tests/helpers { random_words }
 
@@ -68,4 +69,55 @@ test "sorting is stable, and takes a compare for each prefix" (
   }
 
   expect outcome.passes == Passes { compares: 1 + prefixes }
+}
+
+// Checks every bit of every word against ordinary arithmetic, and the passes against their formula.
+fn expect_sums(records: [u64], addend: Field, total: Field, carry: Bit, among: Pattern) {
+  var machine = Machine.new()
+  machine.load(records)
+  outcome = machine.run(encode(add(addend, total, carry, among)))
+  passes = 1 + 4 * addend.width + 2 * (total.width - addend.width)
+  expect outcome == Outcome { passes: Passes { compares: passes, writes: passes } }
+
+  limit = u64(1) << total.width
+  expect machine.records() == records.map(word => {
+    if (word ^ among.bits) & among.mask != 0 { return word }
+    sum = addend.get(word) + total.get(word)
+    others = word & ~(total.mask() | u64(1) << carry)
+    others | total.pack(sum % limit) | (sum / limit) << carry
+  })
+}
+
+test "every sum of two small numbers, whatever the carry bit held" {
+  addend = Field { start: 0, width: each(1..=4) }
+  expect_sums(List.filled_by(512, n => u64(n)), addend, Field { start: 4, width: 4 }, 8, anything)
+}
+
+test "a carry ripples through the widest total" {
+  total = Field { start: 2, width: 62 }
+  expect_sums([u64.max_value(), total.mask(), 1], Field { start: 0, width: 1 }, total, 1, anything)
+}
+
+test "sums in any layout, in just the words that match" (seed: u64, stray_bits: u64) {
+  var rng = random.new(seed)
+  narrow_width = 1 + rng.below(31)
+  widths = [narrow_width, narrow_width + rng.below(63 - 2 * narrow_width), 1, 1]
+  var order = [0, 1, 2, 3], fields = [whole_word; 4], start = rng.below(65 - widths.sum())
+  rng.shuffle(edit order)
+  for which in order {
+    fields[which] = Field { start, width: widths[which] }
+    start += widths[which]
+  }
+
+  among = Pattern { bits: stray_bits, mask: fields[3].mask() }
+  expect_sums(random_words(600, seed), fields[0], fields[1], fields[2].start, among)
+}
+
+test "a layout that would give wrong sums is refused" {
+  low = Field { start: 0, width: 4 }
+  high = Field { start: 4, width: 4 }
+  expect add(low, Field { start: 3, width: 4 }, 8) fails :overlap
+  expect add(low, high, each(0, 3, 4, 7)) fails :overlap
+  expect add(low, high, 8, Pattern { bits: 0, mask: each(0x001, 0x010, 0x100) }) fails :overlap
+  expect add(Field { start: 9, width: 5 }, high, 8) fails :addend_too_wide
 }
