@@ -111,6 +111,9 @@ pub simd fn Memory.prefer(edit self, pattern: Pattern) {
 
 // Does what prefer does. If that untags any responders, it sets them aside under the label.
 pub simd fn Memory.split(edit self, pattern: Pattern, edit aside: SetAside, label: Int) {
+  // One responder can't be split, so no column needs reading. Most of a sort's passes end here.
+  if @responders.size == 1 and blocks.count(@responders[0].slots) == 1 { return }
+
   start = aside.tags.size
   kept = @move_matches_forward(pattern, others => aside.tags.push(others))
   if kept == 0 {
