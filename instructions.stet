@@ -45,40 +45,47 @@ InvalidProgram is Shown {
 }
 
 pub fn encode(program: [Instruction]) -> List<u8> {
-  var bytes = List<u8>()
-  for instruction in program {
-    match instruction {
-      :search(pattern) => put_pattern(edit bytes, 0x01, pattern)
-      :narrow(pattern) => put_pattern(edit bytes, 0x02, pattern)
-      :prefer(pattern) => put_pattern(edit bytes, 0x03, pattern)
-      :split(pattern) => put_pattern(edit bytes, 0x04, pattern)
-      :write(pattern) => put_pattern(edit bytes, 0x10, pattern)
-      :erase => bytes.push(0x11)
-      :keep_first => bytes.push(0x20)
-      :read_next => bytes.push(0x21)
-      :read_all => bytes.push(0x22)
-      :jump(distance) => put_jump(edit bytes, 0x30, distance)
-      :jump_if_any(distance) => put_jump(edit bytes, 0x31, distance)
-      :jump_if_none(distance) => put_jump(edit bytes, 0x32, distance)
-      :resume => bytes.push(0x33)
-    }
-  }
+  program.flat_map(instruction => bytes_of(instruction))
+}
 
+fn bytes_of(instruction: Instruction) -> List<u8> {
+  match instruction {
+    :search(pattern) => with_pattern(0x01, pattern)
+    :narrow(pattern) => with_pattern(0x02, pattern)
+    :prefer(pattern) => with_pattern(0x03, pattern)
+    :split(pattern) => with_pattern(0x04, pattern)
+    :write(pattern) => with_pattern(0x10, pattern)
+    :erase => [0x11]
+    :keep_first => [0x20]
+    :read_next => [0x21]
+    :read_all => [0x22]
+    :jump(distance) => with_distance(0x30, distance)
+    :jump_if_any(distance) => with_distance(0x31, distance)
+    :jump_if_none(distance) => with_distance(0x32, distance)
+    :resume => [0x33]
+  }
+}
+
+fn with_pattern(opcode: u8, pattern: Pattern) -> List<u8> {
+  var bytes: List<u8> = [opcode]
+  bytes.put_le64(pattern.bits)
+  bytes.put_le64(pattern.mask)
   bytes
 }
 
-fn put_pattern(edit bytes: List<u8>, opcode: u8, pattern: Pattern) {
-  bytes.push(opcode)
-  bytes.put_le64(pattern.bits)
-  bytes.put_le64(pattern.mask)
-}
-
-fn put_jump(edit bytes: List<u8>, opcode: u8, distance: i32) {
-  bytes.push(opcode)
+fn with_distance(opcode: u8, distance: i32) -> List<u8> {
+  var bytes: List<u8> = [opcode]
   bytes.put_le32(u32.wrap(distance))
+  bytes
 }
 
 pub fn decode(bytes: [u8]) -> List<Instruction> fails InvalidProgram {
+  claim never panics
+  claim terminates
+
+  // No byte is skipped or misread.
+  claim if succeeds { encode(result) == bytes }
+
   // Every jump lands on an instruction, or just after the last one, which ends the run.
   claim if succeeds {
     every at, instruction in result {
@@ -90,6 +97,8 @@ pub fn decode(bytes: [u8]) -> List<Instruction> fails InvalidProgram {
 
   var program = List<Instruction>(), offsets = List<Size>(), input = cursor.new(bytes)
   while not input.is_at_end() {
+    invariant bytes == program.flat_map(instruction => bytes_of(instruction)) + input.rest
+
     offset = input.position()
     found = read_instruction(edit input) catch _ {
       fail InvalidProgram { offset, problem: :truncated }
@@ -112,6 +121,8 @@ pub fn decode(bytes: [u8]) -> List<Instruction> fails InvalidProgram {
 
 // Returns none for an unknown opcode. Zero is one, so a buffer that was never filled is refused.
 fn read_instruction(edit input: Cursor) -> Instruction? fails cursor.Error {
+  claim if succeeds and result is some(found) { old input.rest == bytes_of(found) + input.rest }
+
   match input.u8() {
     0x01 => :search(read_pattern(edit input))
     0x02 => :narrow(read_pattern(edit input))
