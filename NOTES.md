@@ -15,3 +15,11 @@ SPEC.md is a brief, so these were decided here.
 5. A record comes back as it was loaded, unless a program wrote to it or erased it.
 6. Bytes that aren't a program are refused before any of them runs, and never crash the caller.
 7. Addition, minimum finding and sorting give the answers that ordinary arithmetic does, and the pass counts are exact.
+
+## Other rules
+- A write doesn't change which words are tagged, even if they no longer match.
+- A pass counts even if the memory is empty or nothing responds.
+- Groups that `split` set aside are dropped when the run ends. A word that's erased while it's set aside isn't tagged by `resume`.
+- `sort` resumes until no group is left, including any that the program had set aside before it. It moves no word, and leaves the greatest ones tagged. With no responders, it still takes a compare for each bit.
+- `add` changes the tags, so search again after it.
+- Erasing frees slots for later records, but memory never shrinks.

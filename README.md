@@ -1,3 +1,85 @@
 # associative
+A computer that finds its data by content, as a Stet package. It has no data addresses. An instruction compares a masked pattern with every stored 64-bit word and tags those that match, the *responders*, and another rewrites chosen bits in all of them together. You give it records and instruction bytes, and get back the selected records and a count of the passes.
 
-An associative processor, as a Stet package. SPEC.md describes it, and NOTES.md has its rules.
+## Using it
+Add it to your program with `stet add DIR lab/associative`, where DIR is this folder.
+
+```stet
+import lab/associative { Field, Instruction, Machine, encode }
+import lab/associative/routines
+
+const price = Field { start: 0, width: 16 }
+const in_stock = Field { start: 16, width: 1 }
+
+fn main() {
+  var machine = Machine.new()
+  machine.load([price.pack(70) | in_stock.pack(1), price.pack(20), price.pack(45) | in_stock.pack(1)])
+
+  program: List<Instruction> = [:search(in_stock.holding(1))] + routines.sort(price)
+  outcome = machine.run(encode(program))
+  Console.print("{outcome.selected.map(word => price.get(word))}")  // [45, 70]
+  Console.print("{outcome.passes.compares} compares")  // 23 compares
+}
+```
+
+demo/main.stet scores a race by adding, erasing, stepping, finding a minimum and sorting. Build it with `stet build demo/main.stet -o tmp/demo`, and run tmp/demo.
+
+| Call | What it does |
+|-|-|
+| `machine.load(records)` | Puts each record in the first empty slot, untagged. Memory grows as needed. |
+| `machine.run(bytes)` | Runs a program to its end, and returns `selected` and `passes`. Bytes that aren't a program fail with `InvalidProgram`. Words and tags last from one run to the next. |
+| `machine.run(bytes, max_steps: n)` | For a program that might loop forever. After n instructions it fails with `OutOfSteps`, which holds the outcome so far. Nothing is undone. |
+| `records()`, `record_count()`, `responder_count()` | Look at the machine without running a pass. |
+| `encode(instructions)`, `decode(bytes)` | Convert between instructions and their bytes. |
+| `Field { start, width }` | Names some bits of a word as an unsigned number, with `pack(value)`, `get(word)` and the pattern `holding(value)`. A field outside the word, or a value too large for it, panics. |
+
+## Instructions
+An instruction is its opcode byte and then its operand. A *pattern* is 8 bytes of bits and then 8 of mask, and bits outside the mask are ignored. A *distance* is a signed 4-byte count of instructions from the jump itself, and may reach just past the last one, which ends the run. Numbers are little-endian. Empty slots never match.
+
+| Opcode | Instruction | Pass | What it does |
+|-|-|-|-|
+| 01 | `search(pattern)` | compare | Tags the stored words that match, and no others. |
+| 02 | `narrow(pattern)` | compare | Untags the responders that don't match. |
+| 03 | `prefer(pattern)` | compare | The same, unless none match, when it changes nothing. |
+| 04 | `split(pattern)` | compare | As `prefer`, but if it untags any responders, it sets them aside as a group. |
+| 10 | `write(pattern)` | write | Sets the masked bits of every responder. |
+| 11 | `erase` | write | Empties every responder's slot. |
+| 20 | `keep_first` | | Untags every responder but the first. |
+| 21 | `read_next` | | Selects the first responder, if there is one, and untags it. |
+| 22 | `read_all` | | Selects every responder, in storage order, and leaves them tagged. |
+| 30 | `jump(distance)` | | Jumps. |
+| 31 | `jump_if_any(distance)` | | Jumps if there's a responder. |
+| 32 | `jump_if_none(distance)` | | Jumps if there's none. |
+| 33 | `resume` | | Makes the group that was set aside last the responders, and goes back to just after its `split`. With no group left, it does nothing. |
+
+Opcodes are in hex. `[:read_next, :jump_if_any(-1)]` steps through the responders.
+
+## Routines
+These return lists of the instructions above, to join with your own.
+
+| Routine | What it does | Passes |
+|-|-|-|
+| `minimum(field)`, `maximum(field)` | Leaves tagged the responders with the least or greatest number, including ties. | A compare for each bit |
+| `sort(field)` | Selects the responders in ascending order, with ties in storage order. | A compare for each distinct prefix of the numbers, short of the whole field |
+| `add(addend, total, carry, among)` | Adds one field to another in every word that matches `among`, or in all of them. Bit `carry` is left set just where the sum overflowed. It fails if any of the four share a bit, or the addend is wider than the total. | For two fields of w bits, 4w + 1 compares and as many writes |
+
+## Speed
+Words are stored as 64 bit columns. A pass reads only the columns in its mask, 512 words at a time, and only a `search` visits blocks that have no responders. test/million.stet measured these on 1,048,576 random words, on one core of a Xeon with AVX-512.
+
+| Job | Time |
+|-|-:|
+| Load them | 7 ms |
+| Search for one word | 0.15 ms |
+| Find the 64-bit minimum | 0.3 ms |
+| Add two 31-bit fields in every word | 3 ms |
+| Read them all | 4 ms |
+| Step through them all | 80 ms |
+| Sort by all 64 bits, in 46 million passes | 0.8 s |
+
+## What's proved
+- Decoding any bytes ends without a panic. If it accepts them, they're exactly the encoding of the instructions that it returns, and no jump leaves the program. That it accepts every valid program is only tested.
+- A run that fails with `InvalidProgram` leaves the machine as it was.
+- A value that's packed into a field is read back from it, and sets no bit outside the field's mask.
+
+## What's only tested
+What the instructions do isn't proved. That includes the rules that a write changes only the masked bits of tagged words, that stepping visits each responder once in storage order, and that empty slots never match. Each has its own tests, and generated programs are compared with a plain model (tests/model.tests) on their records, responders and pass counts. The routines are compared with ordinary arithmetic and sorting, also on a million words. Indexes into the columns are checked at run time.
