@@ -8,12 +8,11 @@ import ./core/memory { Memory, SetAside }
 import ./instructions
 import ./patterns
 
-pub type Problem = instructions.Problem
-
 pub type Pattern = patterns.Pattern
 pub type Field = patterns.Field
 pub type Instruction = instructions.Instruction
 pub type InvalidProgram = instructions.InvalidProgram
+pub type Problem = instructions.Problem
 
 // Ignores every bit, so it matches every stored word.
 pub const anything: Pattern = patterns.anything

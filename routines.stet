@@ -79,11 +79,10 @@ pub fn add(addend: Field, total: Field, carry: Bit, among: Pattern = anything) -
     addend_bit = if place < addend.width { u64(1) << (addend.start + place) } else { 0 }
     for row in changing_rows {
       if row.addend and addend_bit == 0 { continue }
-      inputs = with_bit(with_bit(among, carry_bit, row.carry), addend_bit, row.addend)
-      program.push(:search(with_bit(inputs, total_bit, row.total)))
-      program.push(
-        :write(with_bit(with_bit(anything, carry_bit, row.total), total_bit, not row.total))
-      )
+      incoming = with_bit(with_bit(among, carry_bit, row.carry), addend_bit, row.addend)
+      outgoing = with_bit(anything, carry_bit, row.total)
+      program.push(:search(with_bit(incoming, total_bit, row.total)))
+      program.push(:write(with_bit(outgoing, total_bit, not row.total)))
     }
   }
 
