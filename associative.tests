@@ -58,6 +58,16 @@ test "max_steps stops an endless loop, and what was selected isn't lost" {
   expect machine.responder_count() == 1
 }
 
+// A generated variation of the stepping loop did this, and was reported as possibly endless. It is.
+test "a loop that jumps back to its search starts over each time" {
+  var machine = holding([7, 2, 3])
+  program = encode([:search(odd), :read_next, :jump_if_any(-2)])
+  expect machine.run(program, max_steps: 9) fails OutOfSteps {
+    so_far: Outcome { selected: [7, 7, 7], .. },
+    ..,
+  }
+}
+
 test "a program may use all of its steps" {
   var machine = holding([1])
   program = encode([:search(odd), :read_all])
