@@ -104,3 +104,30 @@ test "groups don't outlast their run" {
   _ = machine.run(encode([:search(anything), :split(odd)]))
   expect machine.run(encode([:resume, :read_all])).selected == [1]
 }
+
+test "a group whose words have all been erased resumes with no responders" {
+  var machine = holding([1, 2])
+  two = Pattern { bits: 2, mask: 2 }
+  start: List<Instruction> = [:search(anything), :split(odd)]
+  program = start + [:jump_if_any(2), :jump(4), :search(two), :erase, :resume]
+
+  // If `jump_if_any` jumped again after the resume, there'd be a fourth compare.
+  expect machine.run(encode(program)).passes == Passes { compares: 3, writes: 1 }
+  expect machine.records() == [1] and machine.responder_count() == 0
+}
+
+test "stepping selects nothing from a group whose words have all been erased" {
+  var machine = holding([1, 2])
+  two = Pattern { bits: 2, mask: 2 }
+  program = encode([:search(anything), :split(odd), :read_next, :search(two), :erase, :resume])
+  expect machine.run(program).selected == [1]
+}
+
+test "each kind of compare reads every column of a full mask" {
+  bit = u64(1) << each(0..64)
+  wanted: u64 = each(0, u64.max_value())
+  exactly = Pattern { bits: wanted, mask: u64.max_value() }
+  compare: Instruction = each(:search(exactly), :narrow(exactly), :prefer(exactly), :split(exactly))
+  var machine = holding([wanted, wanted ^ bit])
+  expect machine.run(encode([:search(anything), compare, :read_all])).selected == [wanted]
+}

@@ -39,8 +39,7 @@ fn random_pattern(edit rng: random.Rng) -> Pattern {
   Pattern { bits: rng.next(), mask }
 }
 
-fn random_instruction(edit rng: random.Rng) -> Instruction {
-  pattern = random_pattern(edit rng)
+fn random_instruction(edit rng: random.Rng, pattern: Pattern) -> Instruction {
   distance = i32(rng.below(100))
   choices: List<Instruction> = [
     :search(pattern),
@@ -73,7 +72,32 @@ test "so do programs on several blocks, with holes that are filled again" (seed:
     records = random_words(rng.below(if round == 0 { 1600 } else { 300 }), rng.next())
     machine.load(records)
     model.load(records)
-    program = List.filled_by(rng.below(12), _ => random_instruction(edit rng))
+    program = List.filled_by(rng.below(12), _ => {
+      pattern = random_pattern(edit rng)
+      random_instruction(edit rng, pattern)
+    })
+
+    expect_same_run(edit machine, edit model, with_jumps_inside(program))
+  }
+}
+
+// Random words differ within their first few columns, and a random program seldom erases a whole
+// group. Here words and patterns differ in just two bits, and masks may have any of the others.
+test "so do programs on words that are nearly alike" (seed: u64) {
+  var rng = random.new(seed)
+  for _ in 0..40 {
+    base = rng.next()
+    varying = u64(1) << rng.below(64) | u64(1) << rng.below(64)
+    records = List.filled_by(1 + rng.below(4), _ => base ^ (rng.next() & varying))
+    var machine = Machine.new(), model = Model.new()
+    machine.load(records)
+    model.load(records)
+
+    program = List.filled_by(16, _ => {
+      ignored = rng.next() & varying
+      random_instruction(edit rng, Pattern { bits: base ^ (rng.next() & varying), mask: ~ignored })
+    })
+
     expect_same_run(edit machine, edit model, with_jumps_inside(program))
   }
 }
