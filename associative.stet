@@ -62,6 +62,8 @@ pub fn Machine.run(edit self, program: [u8], max_steps: Size? = none) -> Outcome
   code = instructions.decode(program)
   var outcome = Outcome {}, aside = SetAside.new(), at = 0, steps = 0
   while at < code.size {
+    invariant aside.fits(@memory)
+
     if max_steps is some(limit) and steps == limit {
       fail OutOfSteps { max_steps: limit, so_far: outcome }
     }
@@ -81,6 +83,9 @@ fn Machine.execute(
   edit outcome: Outcome,
   edit aside: SetAside,
 ) -> Int {
+  proved require aside.fits(@memory)
+  claim aside.fits(@memory)
+
   outcome.passes.count(instruction)
   match instruction {
     :search(pattern) => @memory.search(pattern)

@@ -23,6 +23,10 @@ pub spec fn has(line: Line, at: Int) -> Bool {
   0 <= at < block_slots and has_bit(line[at / 64], at % 64)
 }
 
+pub spec fn is_within(part: Line, whole: Line) -> Bool {
+  every at in 0..block_slots { has(whole, at) or not has(part, at) }
+}
+
 // How many of the slots before `end` the line has.
 pub spec fn count_before(line: Line, end: Int) -> Int {
   claim 0 <= result <= max(end, 0)

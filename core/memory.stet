@@ -1,18 +1,23 @@
 // The processor's words, stored as 64 bit columns, and their tags. A pass reads only the columns in
 // its mask, and handles 512 words at a time.
 
+part proofs/memory
+
 import ../patterns { Pattern }
-import ./blocks { Block, Line, block_slots, lanes, no_slots, word_bits }
+import ./blocks { Block, Line, block_slots, has, lanes, no_slots, word_bits }
 
 // With more responders than this in a block, transposing it is faster than reading each by itself.
 const few_responders = 6
 
-// The tagged slots of one block. There's at least one, and all of them are occupied.
+// Each column has a line for each block. An empty slot's bits mean nothing.
+type Columns = [List<Line>; word_bits]
+
+// The tagged slots of one block.
 type Tags { block: Size, slots: Line }
+  claim @slots != no_slots
 
 pub type Memory {
-  // Each column has a line for each block. An empty slot's bits mean nothing.
-  columns: [List<Line>; word_bits],
+  columns: Columns,
   occupied: List<Line>,
 
   // Every block before this one is full.
@@ -23,13 +28,41 @@ pub type Memory {
   responders: List<Tags>,
   pub readonly size: Size,
 }
+  claim every column in @columns { column.size == @occupied.size }
+  claim is_descending(@responders)
+  // An empty slot is never tagged.
+  claim every tags in @responders { is_occupied(tags, @occupied) }
 
 // A stack of groups of slots that have been untagged for now. The groups share one list, so that
 // setting one aside seldom allocates.
 pub type SetAside { tags: List<Tags>, groups: List<Group> }
+  claim is_stack(@tags, @groups)
 
 // A group's tags run from its start to the next group's.
 type Group { start: Size, label: Int }
+
+spec fn is_descending(list: [Tags]) -> Bool {
+  every j in 0..list.size {
+    every i in 0..j { list[i].block > list[j].block }
+  }
+}
+
+spec fn is_occupied(tags: Tags, occupied: [Line]) -> Bool {
+  tags.block < occupied.size and blocks.is_within(tags.slots, occupied[tags.block])
+}
+
+// Every tag belongs to a group, and each group is in the responders' order.
+spec fn is_stack(tags: [Tags], groups: [Group]) -> Bool {
+  top = groups.last() else return tags.size == 0
+  top.start <= tags.size
+    and is_descending(tags[top.start..])
+    and is_stack(tags[..top.start], groups[..groups.size - 1])
+}
+
+// True if the groups name only blocks that the memory has.
+pub spec fn SetAside.fits(self, memory: Memory) -> Bool {
+  every tags in @tags { tags.block < memory.occupied.size }
+}
 
 pub fn SetAside.new() -> SetAside { SetAside { tags: [], groups: [] } }
 
@@ -99,33 +132,37 @@ pub simd fn Memory.search(edit self, pattern: Pattern) {
 
 // Untags the responders that don't match.
 pub simd fn Memory.narrow(edit self, pattern: Pattern) {
-  kept = @move_matches_forward(pattern, _ => {})
-  @responders.truncate(kept)
+  var unused = List<Tags>()
+  if not keep_matches(edit @responders, @columns, pattern, edit unused) { @responders.clear() }
 }
 
 // Untags the responders that don't match, unless that's all of them.
 pub simd fn Memory.prefer(edit self, pattern: Pattern) {
-  kept = @move_matches_forward(pattern, _ => {})
-  if kept > 0 { @responders.truncate(kept) }
+  var unused = List<Tags>()
+  _ = keep_matches(edit @responders, @columns, pattern, edit unused)
 }
 
 // Does what prefer does. If that untags any responders, it sets them aside under the label.
 pub simd fn Memory.split(edit self, pattern: Pattern, edit aside: SetAside, label: Int) {
+  proved require aside.fits(self)
+  claim aside.fits(self)
+
   // One responder can't be split, so no column needs reading. Most of a sort's passes end here.
   if @responders.size == 1 and blocks.count(@responders[0].slots) == 1 { return }
 
   start = aside.tags.size
-  kept = @move_matches_forward(pattern, others => aside.tags.push(others))
-  if kept == 0 {
+  if not keep_matches(edit @responders, @columns, pattern, edit aside.tags, saves_others: true) {
     aside.tags.truncate(start)
-  } else {
-    @responders.truncate(kept)
-    if aside.tags.size > start { aside.groups.push(Group { start, label }) }
+  } else if aside.tags.size > start {
+    aside.groups.push(Group { start, label })
   }
 }
 
 // Makes the group that was set aside last the responders, and returns its label.
 pub simd fn Memory.resume(edit self, edit aside: SetAside) -> Int? {
+  proved require aside.fits(self)
+  claim aside.fits(self)
+
   group = try aside.groups.pop()
   @responders.clear()
   for tags in aside.tags[group.start..] {
@@ -138,33 +175,50 @@ pub simd fn Memory.resume(edit self, edit aside: SetAside) -> Int? {
   group.label
 }
 
-// Overwrites the start of the list of responders with those that match, and returns how many blocks
-// they're in. So if none match, the list is as it was. Those that don't match go to on_others.
-inline fn Memory.move_matches_forward(edit self, pattern: Pattern, on_others: fn(Tags)) -> Size {
+// Untags the responders that don't match, and returns true. If none match, it leaves them all and
+// returns false. With saves_others, it appends those that don't match to `others` either way.
+inline fn keep_matches(
+  edit responders: List<Tags>,
+  columns: Columns,
+  pattern: Pattern,
+  edit others: List<Tags>,
+  saves_others: Bool = false,
+) -> Bool {
+  proved require is_descending(responders)
+  claim is_part_of(responders, old responders)
+  claim others.size >= old others.size and others[..old others.size] == old others
+  claim is_part_of(others[old others.size..], old responders)
+
   var kept: Size = 0
-  for at in 0..@responders.size {
-    block = @responders[at].block
-    slots = matching(@columns, block, @responders[at].slots, pattern)
-    others = blocks.without(@responders[at].slots, slots)
-    if not blocks.is_empty(others) { on_others(Tags { block, slots: others }) }
+  for at in 0..responders.size {
+    invariant kept <= at and responders.size == old responders.size
+    invariant every i in kept..responders.size { responders[i] == (old responders)[i] }
+    invariant is_part_of(responders[..kept], (old responders)[..at])
+    invariant others.size >= old others.size and others[..old others.size] == old others
+    invariant is_part_of(others[old others.size..], (old responders)[..at])
+
+    block = responders[at].block
+    slots = matching(columns, block, responders[at].slots, pattern)
+    rest = blocks.without(responders[at].slots, slots)
+    if saves_others and not blocks.is_empty(rest) { others.push(Tags { block, slots: rest }) }
     if not blocks.is_empty(slots) {
-      @responders[kept] = Tags { block, slots }
+      responders[kept] = Tags { block, slots }
       kept += 1
     }
   }
 
-  kept
+  if kept > 0 { responders.truncate(kept) }
+  kept > 0
 }
 
 // Returns those of a block's slots whose words match.
-inline fn matching(
-  columns: [List<Line>; word_bits],
-  block: Size,
-  among: Line,
-  pattern: Pattern,
-) -> Line {
+inline fn matching(columns: Columns, block: Size, among: Line, pattern: Pattern) -> Line {
+  claim blocks.is_within(result, among)
+
   var slots = among, bits_left = pattern.mask, compared = 0
   while bits_left != 0 {
+    invariant blocks.is_within(slots, among)
+
     bit = bits_left.trailing_zeros()
     line = columns[bit][block]
     flip = if (pattern.bits >> bit) & 1 == 1 { 0 } else { u64.max_value() }
