@@ -3,6 +3,7 @@
 
 part proofs/memory
 
+import ../meaning { is_match, matches, misses, preferred, word_in }
 import ../patterns { Pattern }
 import ./blocks { Block, Line, block_slots, has, lanes, no_slots, word_bits }
 
@@ -64,6 +65,12 @@ pub spec fn SetAside.fits(self, memory: Memory) -> Bool {
   every tags in @tags { tags.block < memory.occupied.size }
 }
 
+// The word in each slot, or none. Claims speak of the columns only through this.
+pub spec fn Memory.contents(self) -> List<u64?> { contents_of(@columns, @occupied) }
+
+// The numbers of the responders' slots.
+pub spec fn Memory.tagged(self) -> List<Int> { slots_of(@responders) }
+
 pub fn SetAside.new() -> SetAside { SetAside { tags: [], groups: [] } }
 
 pub fn Memory.new() -> Memory {
@@ -123,21 +130,45 @@ simd fn Memory.fill_block(edit self, block: Size, records: [u64]) -> Size {
 
 // Tags the stored words that match, and no others.
 pub simd fn Memory.search(edit self, pattern: Pattern) {
+  spec words = old @contents()
+  claim never panics
+  claim terminates
+  claim @contents() == words
+  claim @tagged() == matches(words, range_list(0, words.size), pattern)
+
   @responders.clear()
   for block in reverse 0..@occupied.size {
+    invariant is_descending(@responders)
+    invariant every tags in @responders { tags.block >= block and is_occupied(tags, @occupied) }
+    invariant slots_of(@responders)
+      == matches(words, range_list(block * block_slots, words.size), pattern)
+
     slots = matching(@columns, block, @occupied[block], pattern)
+    proof block_is_searched(@columns, @occupied, block, slots, pattern)
     if not blocks.is_empty(slots) { @responders.push(Tags { block, slots }) }
   }
 }
 
 // Untags the responders that don't match.
 pub simd fn Memory.narrow(edit self, pattern: Pattern) {
+  claim never panics
+  claim terminates
+  claim @contents() == old @contents()
+  claim @tagged() == matches(@contents(), old @tagged(), pattern)
+
+  proof columns_decide(@columns, @occupied, @responders, pattern)
   var unused = List<Tags>()
   if not keep_matches(edit @responders, @columns, pattern, edit unused) { @responders.clear() }
 }
 
 // Untags the responders that don't match, unless that's all of them.
 pub simd fn Memory.prefer(edit self, pattern: Pattern) {
+  claim never panics
+  claim terminates
+  claim @contents() == old @contents()
+  claim @tagged() == preferred(@contents(), old @tagged(), pattern)
+
+  proof columns_decide(@columns, @occupied, @responders, pattern)
   var unused = List<Tags>()
   _ = keep_matches(edit @responders, @columns, pattern, edit unused)
 }
@@ -184,7 +215,18 @@ inline fn keep_matches(
   edit others: List<Tags>,
   saves_others: Bool = false,
 ) -> Bool {
+  spec matched = agreeing(columns, slots_of(old responders), pattern, true)
   proved require is_descending(responders)
+  proved require every tags in responders { has_block(columns, tags.block) }
+  claim never panics
+  claim terminates
+  claim result == not matched.is_empty()
+  claim slots_of(responders) == if result { matched } else { slots_of(old responders) }
+  claim if saves_others {
+    slots_of(others[old others.size..])
+      == agreeing(columns, slots_of(old responders), pattern, false)
+  }
+
   claim is_part_of(responders, old responders)
   claim others.size >= old others.size and others[..old others.size] == old others
   claim is_part_of(others[old others.size..], old responders)
@@ -196,10 +238,17 @@ inline fn keep_matches(
     invariant is_part_of(responders[..kept], (old responders)[..at])
     invariant others.size >= old others.size and others[..old others.size] == old others
     invariant is_part_of(others[old others.size..], (old responders)[..at])
+    invariant slots_of(responders[..kept])
+      == agreeing(columns, slots_of((old responders)[..at]), pattern, true)
+    invariant if saves_others {
+      slots_of(others[old others.size..])
+        == agreeing(columns, slots_of((old responders)[..at]), pattern, false)
+    }
 
     block = responders[at].block
     slots = matching(columns, block, responders[at].slots, pattern)
     rest = blocks.without(responders[at].slots, slots)
+    proof block_is_divided(columns, (old responders)[..at + 1], slots, rest, pattern)
     if saves_others and not blocks.is_empty(rest) { others.push(Tags { block, slots: rest }) }
     if not blocks.is_empty(slots) {
       responders[kept] = Tags { block, slots }
@@ -213,21 +262,47 @@ inline fn keep_matches(
 
 // Returns those of a block's slots whose words match.
 inline fn matching(columns: Columns, block: Size, among: Line, pattern: Pattern) -> Line {
-  claim blocks.is_within(result, among)
+  proved require has_block(columns, block)
+  claim never panics
+  claim terminates
+  claim every at in 0..block_slots {
+    has(result, at) == (has(among, at) and is_match(bits_in(columns, block, at), pattern))
+  }
 
   var slots = among, bits_left = pattern.mask, compared = 0
   while bits_left != 0 {
-    invariant blocks.is_within(slots, among)
+    invariant bits_left & ~pattern.mask == 0 and 0 <= compared <= 64 - bits_left.count_ones()
+    invariant every at in 0..block_slots {
+      has(slots, at) == (has(among, at) and agrees(bits_in(columns, block, at), pattern, bits_left))
+    }
+
+    decreases bits_left
 
     bit = bits_left.trailing_zeros()
     line = columns[bit][block]
     flip = if (pattern.bits >> bit) & 1 == 1 { 0 } else { u64.max_value() }
+    spec before = slots
     for lane in 0..lanes { slots[lane] &= line[lane] ^ flip }
+    prove every at in 0..block_slots {
+      has(slots, at)
+        == (has(among, at)
+          and agrees(bits_in(columns, block, at), pattern, bits_left & (bits_left - 1)))
+    } by {
+      column_is_compared(before, slots, line, flip, at)
+      bit_is_compared(bits_in(columns, block, at), pattern, bits_left)
+    }
+
     bits_left &= bits_left - 1
     compared += 1
 
     // Testing after every column would be mispredicted more often, and makes a search 60% slower.
     if compared % 4 == 0 and blocks.is_empty(slots) { break }
+  }
+
+  prove every at in 0..block_slots {
+    has(slots, at) == (has(among, at) and is_match(bits_in(columns, block, at), pattern))
+  } by {
+    matches_agree(bits_in(columns, block, at), pattern, bits_left)
   }
 
   slots

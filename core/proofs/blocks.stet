@@ -30,6 +30,29 @@ pub proof fn lowest_bit_is_first(bits: u64) {
   }
 }
 
+pub proof fn only_no_slots_is_empty(line: Line) {
+  claim (count_before(line, block_slots) == 0) == (line == no_slots)
+  claim (size_of(line) == 0) == (line == no_slots)
+
+  if line == no_slots {
+    nothing_is_counted(block_slots)
+  } else {
+    slot_is_counted(line, first_of(line), block_slots)
+  }
+}
+
+pub proof fn no_slots_has_none(at: Int) {
+  about has(no_slots, at)
+  claim not has(no_slots, at)
+}
+
+proof fn nothing_is_counted(end: Int) { claim count_before(no_slots, end) == 0 }
+
+proof fn slot_is_counted(line: Line, at: Int, end: Int) {
+  require 0 <= at < end, has(line, at)
+  claim count_before(line, end) > 0
+}
+
 // ## Transposing
 
 spec fn cell(block: Block, lane: Int, row: Int, bit: Int) -> Bool {

@@ -8,3 +8,230 @@ spec fn is_part_of(part: [Tags], whole: [Tags]) -> Bool {
     }
   }
 }
+
+// ## From columns to words
+
+spec fn has_block(columns: Columns, block: Int) -> Bool {
+  every column in columns { 0 <= block < column.size }
+}
+
+spec fn line_of(column: [Line], block: Int) -> Line {
+  if 0 <= block < column.size { column[block] } else { no_slots }
+}
+
+// The bits that the columns have for a slot, even if it's empty.
+spec fn bits_in(columns: Columns, block: Int, at: Int) -> u64 {
+  opaque
+
+  claim every bit in 0..64 {
+    has_bit(result, bit) == has(line_of(columns[bit], block), at)
+  }
+
+  low_bits_in(columns, block, at, 64)
+}
+
+spec fn low_bits_in(columns: Columns, block: Int, at: Int, count: Int) -> u64 {
+  require 0 <= count <= 64
+  claim every bit in 0..64 {
+    has_bit(result, bit) == (bit < count and has(line_of(columns[bit], block), at))
+  } by {
+    if count > 0 {
+      set_bit_if(
+        low_bits_in(columns, block, at, count - 1),
+        count - 1,
+        has(line_of(columns[count - 1], block), at),
+      )
+    }
+  }
+
+  if count == 0 { return 0 }
+  is_set = has(line_of(columns[count - 1], block), at)
+  low_bits_in(columns, block, at, count - 1) | if is_set { u64(1) <<% (count - 1) } else { 0 }
+}
+
+spec fn word_of(columns: Columns, occupied: [Line], block: Int, at: Int) -> u64? {
+  if has(line_of(occupied, block), at) { bits_in(columns, block, at) } else { none }
+}
+
+spec fn contents_of(columns: Columns, occupied: [Line]) -> List<u64?> {
+  opaque
+
+  claim result.size == occupied.size * block_slots
+  claim every slot in 0..result.size {
+    result[slot] == word_of(columns, occupied, slot / block_slots, slot % block_slots)
+  }
+
+  range_list(0, occupied.size * block_slots)
+    .map(slot => word_of(columns, occupied, slot / block_slots, slot % block_slots))
+}
+
+// ## From tags to the numbers of slots
+
+// The numbers of a line's slots, up to a position in its block.
+spec fn slots_before(block: Int, line: Line, end: Int) -> List<Int> {
+  claim result.size == blocks.count_before(line, end)
+  claim every slot in result {
+    0 <= slot - block * block_slots < end and has(line, slot - block * block_slots)
+  }
+
+  if end <= 0 { return [] }
+  earlier = slots_before(block, line, end - 1)
+  if has(line, end - 1) { earlier + [block * block_slots + end - 1] } else { earlier }
+}
+
+spec fn slots_in(block: Int, line: Line) -> List<Int> {
+  opaque
+
+  claim result.size == blocks.size_of(line)
+  claim result.is_empty() == (line == no_slots) by { blocks.only_no_slots_is_empty(line) }
+  claim every slot in result {
+    0 <= slot - block * block_slots < block_slots and has(line, slot - block * block_slots)
+  }
+
+  slots_before(block, line, block_slots)
+}
+
+spec fn slots_of(list: [Tags]) -> List<Int> {
+  claim result.is_empty() == list.is_empty()
+
+  last = list.last() else return []
+  slots_in(last.block, last.slots) + slots_of(list[..list.size - 1])
+}
+
+proof fn line_is_filter(block: Int, line: Line, end: Int, test: fn(Int) -> Bool) {
+  require end >= 0, every at in 0..end { has(line, at) == test(block * block_slots + at) }
+  claim slots_before(block, line, end)
+    == range_list(block * block_slots, block * block_slots + end).filter(test)
+
+  if end > 0 { line_is_filter(block, line, end - 1, test) }
+}
+
+proof fn part_is_filter(block: Int, whole: Line, part: Line, end: Int, test: fn(Int) -> Bool) {
+  require end >= 0
+  require every at in 0..end {
+    has(part, at) == (has(whole, at) and test(block * block_slots + at))
+  }
+
+  claim slots_before(block, part, end) == slots_before(block, whole, end).filter(test)
+
+  if end > 0 { part_is_filter(block, whole, part, end - 1, test) }
+}
+
+proof fn tagged_are_stored(columns: Columns, occupied: [Line], list: [Tags]) {
+  require every tags in list { is_occupied(tags, occupied) }
+  claim every slot in slots_of(list) {
+    slot >= 0 and word_in(contents_of(columns, occupied), slot) == bits_of(columns, slot)
+  }
+
+  if list.size > 0 { tagged_are_stored(columns, occupied, list[..list.size - 1]) }
+}
+
+spec fn bits_of(columns: Columns, slot: Int) -> u64 {
+  bits_in(columns, slot / block_slots, slot % block_slots)
+}
+
+// ## Comparing
+
+// True if the word matches in the bits that aren't left to compare.
+spec fn agrees(word: u64, pattern: Pattern, bits_left: u64) -> Bool {
+  (word ^ pattern.bits) & pattern.mask & ~bits_left == 0
+}
+
+proof fn matches_agree(word: u64, pattern: Pattern, bits_left: u64) {
+  claim if is_match(word, pattern) { agrees(word, pattern, bits_left) }
+  claim if bits_left == 0 and agrees(word, pattern, bits_left) { is_match(word, pattern) }
+}
+
+proof fn bit_is_compared(word: u64, pattern: Pattern, bits_left: u64) {
+  require bits_left != 0, bits_left & ~pattern.mask == 0
+
+  spec bit = bits_left.trailing_zeros()
+  claim agrees(word, pattern, bits_left & (bits_left - 1))
+    == (agrees(word, pattern, bits_left) and has_bit(word, bit) == has_bit(pattern.bits, bit))
+}
+
+proof fn column_is_compared(before: Line, after: Line, line: Line, flip: u64, at: Int) {
+  require flip == 0 or flip == u64.max_value(), 0 <= at < block_slots
+  require every lane in 0..lanes { after[lane] == before[lane] & (line[lane] ^ flip) }
+  claim has(after, at) == (has(before, at) and has(line, at) == (flip == 0))
+}
+
+proof fn block_is_searched(
+  columns: Columns,
+  occupied: [Line],
+  block: Int,
+  slots: Line,
+  pattern: Pattern,
+) {
+  spec words = contents_of(columns, occupied)
+  spec start = block * block_slots
+
+  require 0 <= block < occupied.size
+  require every at in 0..block_slots {
+    has(slots, at) == (has(occupied[block], at) and is_match(bits_in(columns, block, at), pattern))
+  }
+
+  claim matches(words, range_list(start, words.size), pattern)
+    == slots_in(block, slots) + matches(words, range_list(start + block_slots, words.size), pattern)
+
+  line_is_filter(block, slots, block_slots, slot => is_match(word_in(words, slot), pattern))
+  unfold slots_in(block, slots)
+  prove range_list(start, words.size)
+    == range_list(start, start + block_slots) + range_list(start + block_slots, words.size)
+}
+
+// The slots whose bits match, or those whose bits don't.
+spec fn agreeing(columns: Columns, slots: [Int], pattern: Pattern, wanted: Bool) -> List<Int> {
+  slots.filter(slot => is_match(bits_of(columns, slot), pattern) == wanted)
+}
+
+proof fn columns_decide(columns: Columns, occupied: [Line], list: [Tags], pattern: Pattern) {
+  spec words = contents_of(columns, occupied)
+
+  require every tags in list { is_occupied(tags, occupied) }
+
+  claim agreeing(columns, slots_of(list), pattern, true) == matches(words, slots_of(list), pattern)
+  claim agreeing(columns, slots_of(list), pattern, false) == misses(words, slots_of(list), pattern)
+
+  tagged_are_stored(columns, occupied, list)
+}
+
+proof fn block_is_divided(
+  columns: Columns,
+  list: [Tags],
+  slots: Line,
+  rest: Line,
+  pattern: Pattern,
+) {
+  spec last = list[list.size - 1]
+  spec earlier = slots_of(list[..list.size - 1])
+
+  require list.size > 0
+  require every at in 0..block_slots {
+    has(slots, at) == (has(last.slots, at) and is_match(bits_in(columns, last.block, at), pattern))
+      and has(rest, at) == (has(last.slots, at) and not has(slots, at))
+  }
+
+  claim agreeing(columns, slots_of(list), pattern, true)
+    == slots_in(last.block, slots) + agreeing(columns, earlier, pattern, true)
+  claim agreeing(columns, slots_of(list), pattern, false)
+    == slots_in(last.block, rest) + agreeing(columns, earlier, pattern, false)
+
+  part_is_filter(
+    last.block,
+    last.slots,
+    slots,
+    block_slots,
+    slot => is_match(bits_of(columns, slot), pattern) == true,
+  )
+  part_is_filter(
+    last.block,
+    last.slots,
+    rest,
+    block_slots,
+    slot => is_match(bits_of(columns, slot), pattern) == false,
+  )
+  unfold slots_in(last.block, last.slots)
+  unfold slots_in(last.block, slots)
+  unfold slots_in(last.block, rest)
+}

@@ -1,0 +1,29 @@
+// What the machine does, said plainly, for claims to compare the bit columns with. None of this is
+// compiled, and none of it calls the code that it judges.
+//
+// A memory is a list of words, with none in each empty slot. A set of responders is a list of the
+// slots' numbers.
+
+import ./patterns { Pattern }
+
+pub spec fn word_in(words: [u64?], slot: Int) -> u64? {
+  if 0 <= slot < words.size { words[slot] } else { none }
+}
+
+// An empty slot matches nothing.
+pub spec fn is_match(word: u64?, pattern: Pattern) -> Bool {
+  word is some(bits) and bits & pattern.mask == pattern.bits & pattern.mask
+}
+
+pub spec fn matches(words: [u64?], slots: [Int], pattern: Pattern) -> List<Int> {
+  slots.filter(slot => is_match(word_in(words, slot), pattern))
+}
+
+pub spec fn misses(words: [u64?], slots: [Int], pattern: Pattern) -> List<Int> {
+  slots.filter(slot => not is_match(word_in(words, slot), pattern))
+}
+
+// Those that match, or else all of them.
+pub spec fn preferred(words: [u64?], slots: [Int], pattern: Pattern) -> List<Int> {
+  if matches(words, slots, pattern).is_empty() { slots } else { matches(words, slots, pattern) }
+}
