@@ -27,3 +27,24 @@ pub spec fn misses(words: [u64?], slots: [Int], pattern: Pattern) -> List<Int> {
 pub spec fn preferred(words: [u64?], slots: [Int], pattern: Pattern) -> List<Int> {
   if matches(words, slots, pattern).is_empty() { slots } else { matches(words, slots, pattern) }
 }
+
+// Responders that were set aside, and the position in the program to go back to with them.
+pub spec data Waiting { slots: List<Int>, label: Int }
+
+// The stack of groups after a split. It only grows if some responders match and some don't.
+pub spec fn after_split(
+  stack: [Waiting],
+  words: [u64?],
+  slots: [Int],
+  pattern: Pattern,
+  label: Int,
+) -> List<Waiting> {
+  others = misses(words, slots, pattern)
+  if others.is_empty() or matches(words, slots, pattern).is_empty() { return stack }
+  stack + [Waiting { slots: others, label }]
+}
+
+// The slots that aren't empty.
+pub spec fn stored(words: [u64?], slots: [Int]) -> List<Int> {
+  slots.filter(slot => word_in(words, slot) is not none)
+}

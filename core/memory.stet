@@ -3,7 +3,7 @@
 
 part proofs/memory
 
-import ../meaning { is_match, matches, misses, preferred, word_in }
+import ../meaning { Waiting, is_match, matches, misses, preferred, stored, word_in }
 import ../patterns { Pattern }
 import ./blocks { Block, Line, block_slots, has, lanes, no_slots, word_bits }
 
@@ -71,7 +71,14 @@ pub spec fn Memory.contents(self) -> List<u64?> { contents_of(@columns, @occupie
 // The numbers of the responders' slots.
 pub spec fn Memory.tagged(self) -> List<Int> { slots_of(@responders) }
 
-pub fn SetAside.new() -> SetAside { SetAside { tags: [], groups: [] } }
+// The groups, with the latest last.
+pub spec fn SetAside.stack(self) -> List<Waiting> { stack_of(@tags, @groups) }
+
+pub fn SetAside.new() -> SetAside {
+  claim result.stack() == []
+
+  SetAside { tags: [], groups: [] }
+}
 
 pub fn Memory.new() -> Memory {
   Memory {
@@ -177,9 +184,20 @@ pub simd fn Memory.prefer(edit self, pattern: Pattern) {
 pub simd fn Memory.split(edit self, pattern: Pattern, edit aside: SetAside, label: Int) {
   proved require aside.fits(self)
   claim aside.fits(self)
+  claim never panics
+  claim terminates
+  claim @contents() == old @contents()
+  claim @tagged() == preferred(@contents(), old @tagged(), pattern)
+  claim aside.stack()
+    == meaning.after_split((old aside).stack(), @contents(), old @tagged(), pattern, label)
+
+  proof columns_decide(@columns, @occupied, @responders, pattern)
 
   // One responder can't be split, so no column needs reading. Most of a sort's passes end here.
-  if @responders.size == 1 and blocks.count(@responders[0].slots) == 1 { return }
+  if @responders.size == 1 and blocks.count(@responders[0].slots) == 1 {
+    prove @tagged().size == 1
+    return
+  }
 
   start = aside.tags.size
   if not keep_matches(edit @responders, @columns, pattern, edit aside.tags, saves_others: true) {
@@ -193,12 +211,29 @@ pub simd fn Memory.split(edit self, pattern: Pattern, edit aside: SetAside, labe
 pub simd fn Memory.resume(edit self, edit aside: SetAside) -> Int? {
   proved require aside.fits(self)
   claim aside.fits(self)
+  claim never panics
+  claim terminates
+  claim @contents() == old @contents()
+  claim if (old aside).stack().last() is some(top) {
+    result == top.label
+      and @tagged() == stored(@contents(), top.slots)
+      and aside.stack() + [top] == (old aside).stack()
+  } else {
+    result is none and @tagged() == old @tagged() and aside.stack() == []
+  }
 
   group = try aside.groups.pop()
   @responders.clear()
-  for tags in aside.tags[group.start..] {
+  spec members = aside.tags[group.start..]
+  for at, tags in aside.tags[group.start..] {
+    invariant is_part_of(@responders, members[..at])
+    invariant every kept in @responders { is_occupied(kept, @occupied) }
+    invariant slots_of(@responders)
+      == stored(contents_of(@columns, @occupied), slots_of(members[..at]))
+
     // A later search may have tagged some of them again, and had them erased.
     slots = blocks.intersection(tags.slots, @occupied[tags.block])
+    proof block_is_resumed(@columns, @occupied, members[..at + 1], slots)
     if not blocks.is_empty(slots) { @responders.push(Tags { block: tags.block, slots }) }
   }
 

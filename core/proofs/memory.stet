@@ -235,3 +235,37 @@ proof fn block_is_divided(
   unfold slots_in(last.block, slots)
   unfold slots_in(last.block, rest)
 }
+
+// ## Setting aside
+
+spec fn stack_of(tags: [Tags], groups: [Group]) -> List<Waiting> {
+  claim result.size == groups.size
+
+  top = groups.last() else return []
+  start = min(top.start, tags.size)
+  stack_of(tags[..start], groups[..groups.size - 1])
+    + [Waiting { slots: slots_of(tags[start..]), label: top.label }]
+}
+
+proof fn block_is_resumed(columns: Columns, occupied: [Line], list: [Tags], slots: Line) {
+  spec words = contents_of(columns, occupied)
+  spec last = list[list.size - 1]
+
+  require list.size > 0, last.block < occupied.size
+  require every at in 0..block_slots {
+    has(slots, at) == (has(last.slots, at) and has(occupied[last.block], at))
+  }
+
+  claim stored(words, slots_of(list))
+    == slots_in(last.block, slots) + stored(words, slots_of(list[..list.size - 1]))
+
+  part_is_filter(
+    last.block,
+    last.slots,
+    slots,
+    block_slots,
+    slot => word_in(words, slot) is not none,
+  )
+  unfold slots_in(last.block, last.slots)
+  unfold slots_in(last.block, slots)
+}
