@@ -48,3 +48,20 @@ pub spec fn after_split(
 pub spec fn stored(words: [u64?], slots: [Int]) -> List<Int> {
   slots.filter(slot => word_in(words, slot) is not none)
 }
+
+// The words in some slots, none of which is empty.
+pub spec fn words_in(words: [u64?], slots: [Int]) -> List<u64> {
+  slots.map(slot => word_in(words, slot) else 0)
+}
+
+// Every stored word, in storage order.
+pub spec fn records_in(words: [u64?]) -> List<u64> {
+  words_in(words, stored(words, range_list(0, words.size)))
+}
+
+// The slots are in storage order, and none is there twice.
+pub spec fn is_ascending(slots: [Int]) -> Bool {
+  every j in 0..slots.size {
+    every i in 0..j { slots[i] < slots[j] }
+  }
+}

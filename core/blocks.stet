@@ -130,9 +130,15 @@ pub inline fn first_only(line: Line) -> Line {
 // Calls visit with the position of each bit that's set, lowest first.
 pub inline fn each_bit(bits: u64, visit: fn(Int)) {
   var left = bits
+  proof if bits != 0 { lowest_bit_is_first(bits) }
   while left != 0 {
+    invariant every k in 0..64 {
+      has_bit(left, k) == (has_bit(bits, k) and k >= left.trailing_zeros())
+    }
+
     decreases left
 
+    proof next_bit_is_first(bits, left)
     visit(left.trailing_zeros())
     left &= left - 1
   }

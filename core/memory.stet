@@ -3,7 +3,7 @@
 
 part proofs/memory
 
-import ../meaning { Waiting, is_match, matches, misses, preferred, stored, word_in }
+import ../meaning { Waiting, is_match, matches, misses, preferred, stored, word_in, words_in }
 import ../patterns { Pattern }
 import ./blocks { Block, Line, block_slots, has, lanes, no_slots, word_bits }
 
@@ -69,7 +69,14 @@ pub spec fn SetAside.fits(self, memory: Memory) -> Bool {
 pub spec fn Memory.contents(self) -> List<u64?> { contents_of(@columns, @occupied) }
 
 // The numbers of the responders' slots.
-pub spec fn Memory.tagged(self) -> List<Int> { slots_of(@responders) }
+pub spec fn Memory.tagged(self) -> List<Int> {
+  claim meaning.is_ascending(result) by { tagged_are_ascending(@responders) }
+  claim every slot in result { word_in(@contents(), slot) is not none } by {
+    tagged_are_stored(@columns, @occupied, @responders)
+  }
+
+  slots_of(@responders)
+}
 
 // The groups, with the latest last.
 pub spec fn SetAside.stack(self) -> List<Waiting> { stack_of(@tags, @groups) }
@@ -372,41 +379,101 @@ pub simd fn Memory.erase(edit self) {
 
 // Untags every responder but the first.
 pub fn Memory.keep_first(edit self) {
+  claim never panics
+  claim terminates
+  claim @contents() == old @contents()
+  claim @tagged() == (old @tagged()).first_items(1)
+
   first = @responders.pop() else return
+  proof first_is_taken(first.block, first.slots)
   @responders.clear()
   @responders.push(Tags { block: first.block, slots: blocks.first_only(first.slots) })
 }
 
 // Untags the first responder, and returns its word.
 pub fn Memory.read_next(edit self) -> u64? {
+  claim never panics
+  claim terminates
+  claim @contents() == old @contents()
+  claim if (old @tagged()).first() is some(first) {
+    result == word_in(@contents(), first) and [first] + @tagged() == old @tagged()
+  } else {
+    result is none and @tagged() == []
+  }
+
+  proof tagged_are_stored(@columns, @occupied, @responders)
   Tags { block, slots } = try @responders.pop()
+  proof first_is_taken(block, slots)
   lane = blocks.first_lane(slots) else panic("a listed block has a responder")
   rest = blocks.without(slots, blocks.first_only(slots))
   if not blocks.is_empty(rest) { @responders.push(Tags { block, slots: rest }) }
   @word_at(block, lane, slots[lane].trailing_zeros())
 }
 
-pub fn Memory.has_responders(self) -> Bool { not @responders.is_empty() }
+pub fn Memory.has_responders(self) -> Bool {
+  claim result == not @tagged().is_empty()
 
-pub fn Memory.responder_count(self) -> Int { @responders.sum(tags => blocks.count(tags.slots)) }
+  not @responders.is_empty()
+}
+
+pub fn Memory.responder_count(self) -> Int {
+  claim never panics
+  claim result == @tagged().size by { tagged_are_counted(@responders) }
+
+  @responders.sum(tags => blocks.count(tags.slots))
+}
 
 // Appends every responder's word, in storage order.
 pub fn Memory.read_all(self, edit out: List<u64>) {
-  for tags in reverse @responders { @read_block(tags.block, tags.slots, edit out) }
+  claim never panics
+  claim terminates
+  claim out == old out + words_in(@contents(), @tagged())
+
+  for at, tags in reverse @responders {
+    invariant out == old out + words_in(@contents(), slots_of(@responders[at..]))
+
+    proof lists_are_joined([tags], @responders[at + 1..])
+    prove @responders[at..] == [tags] + @responders[at + 1..]
+    @read_block(tags.block, tags.slots, edit out)
+  }
 }
 
 // Returns every stored word, in storage order.
 pub fn Memory.words(self) -> List<u64> {
+  claim never panics
+  claim result == meaning.records_in(@contents())
+
   var out = List<u64>()
   out.reserve(@size)
-  for block, slots in @occupied { @read_block(block, slots, edit out) }
+  for block, slots in @occupied {
+    invariant out == words_in(@contents(), stored(@contents(), range_list(0, block * block_slots)))
+
+    proof block_is_stored(@columns, @occupied, block)
+    @read_block(block, slots, edit out)
+  }
+
   out
 }
 
 simd fn Memory.read_block(self, block: Size, slots: Line, edit out: List<u64>) {
+  spec contents = @contents()
+  proved require block < @occupied.size and blocks.is_within(slots, @occupied[block])
+  claim never panics
+  claim terminates
+  claim out == old out + words_in(contents, slots_in(block, slots)) by {
+    unfold slots_in(block, slots)
+  }
+
   if blocks.count(slots) <= few_responders {
     for lane in 0..lanes {
-      blocks.each_bit(slots[lane], row => out.push(@word_at(block, lane, row)))
+      invariant out == old out + words_in(contents, slots_before(block, slots, lane * 64))
+
+      proof lane_is_read(@columns, @occupied, block, slots, lane)
+      blocks.each_bit(slots[lane], row => {
+        invariant out == old out + words_in(contents, slots_before(block, slots, lane * 64 + row))
+
+        out.push(@word_at(block, lane, row))
+      })
     }
 
     return
@@ -415,13 +482,37 @@ simd fn Memory.read_block(self, block: Size, slots: Line, edit out: List<u64>) {
   var words: Block = [no_slots; word_bits]
   for bit in 0..word_bits { words[bit] = @columns[bit][block] }
   blocks.transpose(edit words)
+  prove every at in 0..block_slots { words[at % 64][at / 64] == bits_in(@columns, block, at) } by {
+    blocks.same_bits_are_equal(words[at % 64][at / 64], bits_in(@columns, block, at))
+  }
+
   for lane in 0..lanes {
-    blocks.each_bit(slots[lane], row => out.push(words[row][lane]))
+    invariant out == old out + words_in(contents, slots_before(block, slots, lane * 64))
+
+    proof lane_is_read(@columns, @occupied, block, slots, lane)
+    blocks.each_bit(slots[lane], row => {
+      invariant out == old out + words_in(contents, slots_before(block, slots, lane * 64 + row))
+
+      prove words[row][lane] == bits_in(@columns, block, lane * 64 + row)
+      out.push(words[row][lane])
+    })
   }
 }
 
 inline fn Memory.word_at(self, block: Size, lane: Int, row: Int) -> u64 {
+  proved require block < @occupied.size and 0 <= lane < lanes and 0 <= row < 64
+  claim never panics
+  claim result == bits_in(@columns, block, lane * 64 + row) by {
+    unfold bits_in(@columns, block, lane * 64 + row)
+  }
+
   var word: u64 = 0
-  for bit in 0..word_bits { word |= ((@columns[bit][block][lane] >> row) & 1) << bit }
+  for bit in 0..word_bits {
+    invariant word == low_bits_in(@columns, block, lane * 64 + row, bit)
+
+    proof unfold has(@columns[bit][block], lane * 64 + row)
+    word |= ((@columns[bit][block][lane] >> row) & 1) << bit
+  }
+
   word
 }

@@ -30,6 +30,30 @@ pub proof fn lowest_bit_is_first(bits: u64) {
   }
 }
 
+proof fn next_bit_is_first(bits: u64, left: u64) {
+  spec next = left & (left - 1)
+
+  require left != 0
+  require every k in 0..64 {
+    has_bit(left, k) == (has_bit(bits, k) and k >= left.trailing_zeros())
+  }
+
+  claim left.trailing_zeros() < next.trailing_zeros() and has_bit(bits, left.trailing_zeros())
+  claim every k in 0..64 {
+    has_bit(next, k) == (has_bit(bits, k) and k >= next.trailing_zeros())
+  }
+
+  claim every k in left.trailing_zeros() + 1..next.trailing_zeros() { not has_bit(bits, k) }
+
+  lowest_bit_is_first(left)
+  if next != 0 { lowest_bit_is_first(next) }
+}
+
+pub proof fn same_bits_are_equal(a: u64, b: u64) {
+  require every k in 0..64 { has_bit(a, k) == has_bit(b, k) }
+  claim a == b
+}
+
 pub proof fn only_no_slots_is_empty(line: Line) {
   claim (count_before(line, block_slots) == 0) == (line == no_slots)
   claim (size_of(line) == 0) == (line == no_slots)

@@ -269,3 +269,121 @@ proof fn block_is_resumed(columns: Columns, occupied: [Line], list: [Tags], slot
   unfold slots_in(last.block, last.slots)
   unfold slots_in(last.block, slots)
 }
+
+// ## Reading
+
+proof fn lists_are_joined(a: [Tags], b: [Tags]) {
+  claim slots_of(a + b) == slots_of(b) + slots_of(a)
+
+  if b.size > 0 { lists_are_joined(a, b[..b.size - 1]) }
+}
+
+proof fn line_is_ascending(block: Int, line: Line, end: Int) {
+  claim meaning.is_ascending(slots_before(block, line, end))
+
+  if end > 0 { line_is_ascending(block, line, end - 1) }
+}
+
+proof fn tagged_are_ascending(list: [Tags]) {
+  require is_descending(list)
+  claim meaning.is_ascending(slots_of(list))
+  claim every slot in slots_of(list) { slot >= list[list.size - 1].block * block_slots }
+
+  if list.last() is some(last) {
+    tagged_are_ascending(list[..list.size - 1])
+    line_is_ascending(last.block, last.slots, block_slots)
+    unfold slots_in(last.block, last.slots)
+  }
+}
+
+proof fn tagged_are_counted(list: [Tags]) {
+  claim slots_of(list).size == list.sum(tags => blocks.size_of(tags.slots))
+
+  if list.size > 0 { tagged_are_counted(list[..list.size - 1]) }
+}
+
+proof fn first_is_taken(block: Int, line: Line) {
+  spec first = block * block_slots + blocks.first_of(line)
+
+  require line != no_slots
+
+  claim slots_in(block, blocks.first_only(line)) == [first]
+  claim slots_in(block, line)
+    == [first] + slots_in(block, blocks.without(line, blocks.first_only(line)))
+
+  only = blocks.first_only(line)
+  rest = blocks.without(line, only)
+  line_is_cut(block, line, only, rest, block_slots)
+  unfold slots_in(block, line)
+  unfold slots_in(block, only)
+  unfold slots_in(block, rest)
+}
+
+proof fn line_is_cut(block: Int, line: Line, only: Line, rest: Line, end: Int) {
+  spec first = blocks.first_of(line)
+
+  require 0 <= end <= block_slots
+  require every at in 0..block_slots {
+    has(only, at) == (at == first) and has(rest, at) == (has(line, at) and at != first)
+  }
+
+  claim if end <= first {
+    slots_before(block, only, end) == [] and slots_before(block, rest, end) == []
+  } else {
+    slots_before(block, only, end) == [block * block_slots + first]
+  }
+
+  claim slots_before(block, line, end)
+    == slots_before(block, only, end) + slots_before(block, rest, end)
+
+  if end > 0 { line_is_cut(block, line, only, rest, end - 1) }
+}
+
+proof fn gap_adds_nothing(block: Int, line: Line, from: Int, to: Int) {
+  require 0 <= from <= to, every at in from..to { not has(line, at) }
+  claim slots_before(block, line, to) == slots_before(block, line, from)
+  decreases to - from
+
+  if from < to { gap_adds_nothing(block, line, from, to - 1) }
+}
+
+// What each_bit needs, to read a lane: a set bit adds its word, and the gaps between add nothing.
+proof fn lane_is_read(columns: Columns, occupied: [Line], block: Int, line: Line, lane: Int) {
+  spec words = contents_of(columns, occupied)
+  spec start = lane * 64
+
+  require 0 <= block < occupied.size, blocks.is_within(line, occupied[block]), 0 <= lane < lanes
+
+  claim slots_before(block, line, start + line[lane].trailing_zeros())
+    == slots_before(block, line, start)
+  claim every row in 0..64 {
+    every next in row + 1..65 {
+      if has_bit(line[lane], row) and (every k in row + 1..next { not has_bit(line[lane], k) }) {
+        words_in(words, slots_before(block, line, start + next))
+          == words_in(words, slots_before(block, line, start + row))
+            + [bits_in(columns, block, start + row)]
+      }
+    }
+  } by {
+    gap_adds_nothing(block, line, start + row + 1, start + next)
+  }
+
+  prove every at in start..start + 64 { has(line, at) == has_bit(line[lane], at - start) }
+  if line[lane] != 0 { blocks.lowest_bit_is_first(line[lane]) }
+  gap_adds_nothing(block, line, start, start + line[lane].trailing_zeros())
+}
+
+proof fn block_is_stored(columns: Columns, occupied: [Line], block: Int) {
+  spec words = contents_of(columns, occupied)
+  spec start = block * block_slots
+
+  require 0 <= block < occupied.size
+
+  claim stored(words, range_list(0, start + block_slots))
+    == stored(words, range_list(0, start)) + slots_in(block, occupied[block])
+
+  line_is_filter(block, occupied[block], block_slots, slot => word_in(words, slot) is not none)
+  unfold slots_in(block, occupied[block])
+  prove range_list(0, start + block_slots)
+    == range_list(0, start) + range_list(start, start + block_slots)
+}
