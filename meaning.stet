@@ -65,3 +65,17 @@ pub spec fn is_ascending(slots: [Int]) -> Bool {
     every i in 0..j { slots[i] < slots[j] }
   }
 }
+
+pub spec fn overwritten(word: u64, pattern: Pattern) -> u64 {
+  (word & ~pattern.mask) | (pattern.bits & pattern.mask)
+}
+
+pub spec fn written(words: [u64?], slots: [Int], pattern: Pattern) -> List<u64?> {
+  range_list(0, words.size).map(slot => {
+    if slots.has(slot) and words[slot] is some(word) {
+      overwritten(word, pattern)
+    } else {
+      words[slot]
+    }
+  })
+}

@@ -352,18 +352,44 @@ inline fn matching(columns: Columns, block: Size, among: Line, pattern: Pattern)
 
 // Sets the masked bits of every responder to the pattern's.
 pub simd fn Memory.write(edit self, pattern: Pattern) {
+  claim never panics
+  claim terminates
+  claim @tagged() == old @tagged()
+  claim @contents() == meaning.written(old @contents(), @tagged(), pattern) by {
+    columns_are_written(old @columns, @columns, @occupied, @responders, pattern)
+  }
+
   blocks.each_bit(pattern.mask, bit => {
-    edit column = @columns[bit]
-    if (pattern.bits >> bit) & 1 == 1 {
-      for tags in @responders {
-        column[tags.block] = blocks.union(column[tags.block], tags.slots)
-      }
-    } else {
-      for tags in @responders {
-        column[tags.block] = blocks.without(column[tags.block], tags.slots)
+    invariant every other in 0..word_bits {
+      if other < bit and has_bit(pattern.mask, other) {
+        is_set_to((old @columns)[other], @columns[other], @responders, has_bit(pattern.bits, other))
+      } else {
+        @columns[other] == (old @columns)[other]
       }
     }
+
+    write_column(edit @columns[bit], @responders, (pattern.bits >> bit) & 1 == 1)
   })
+}
+
+inline fn write_column(edit column: List<Line>, responders: [Tags], is_set: Bool) {
+  proved require every tags in responders { tags.block < column.size }
+  claim never panics
+  claim is_set_to(old column, column, responders, is_set)
+
+  if is_set {
+    for at, tags in responders {
+      invariant is_set_to(old column, column, responders[..at], true)
+
+      column[tags.block] = blocks.union(column[tags.block], tags.slots)
+    }
+  } else {
+    for at, tags in responders {
+      invariant is_set_to(old column, column, responders[..at], false)
+
+      column[tags.block] = blocks.without(column[tags.block], tags.slots)
+    }
+  }
 }
 
 // Empties every responder's slot.

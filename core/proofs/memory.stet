@@ -387,3 +387,78 @@ proof fn block_is_stored(columns: Columns, occupied: [Line], block: Int) {
   prove range_list(0, start + block_slots)
     == range_list(0, start) + range_list(start, start + block_slots)
 }
+
+// ## Writing
+
+spec fn is_tagged(list: [Tags], block: Int, at: Int) -> Bool {
+  last = list.last() else return false
+  (last.block == block and has(last.slots, at)) or is_tagged(list[..list.size - 1], block, at)
+}
+
+proof fn tagged_are_listed(list: [Tags], slot: Int) {
+  require slot >= 0
+  claim slots_of(list).has(slot) == is_tagged(list, slot / block_slots, slot % block_slots)
+
+  if list.last() is some(last) {
+    tagged_are_listed(list[..list.size - 1], slot)
+    slot_is_listed(last.block, last.slots, block_slots, slot)
+    unfold slots_in(last.block, last.slots)
+  }
+}
+
+proof fn slot_is_listed(block: Int, line: Line, end: Int, slot: Int) {
+  spec at = slot - block * block_slots
+  claim slots_before(block, line, end).has(slot) == (0 <= at < end and has(line, at))
+
+  if end > 0 { slot_is_listed(block, line, end - 1, slot) }
+}
+
+// True if the column has changed just by giving the tagged slots this value.
+spec fn is_set_to(before: [Line], after: [Line], list: [Tags], value: Bool) -> Bool {
+  after.size == before.size and every block in 0..after.size {
+    every at in 0..block_slots {
+      has(after[block], at)
+        == if is_tagged(list, block, at) { value } else { has(before[block], at) }
+    }
+  }
+}
+
+proof fn columns_are_written(
+  before: Columns,
+  after: Columns,
+  occupied: [Line],
+  list: [Tags],
+  pattern: Pattern,
+) {
+  spec expected = meaning.written(contents_of(before, occupied), slots_of(list), pattern)
+
+  require every column in before { column.size == occupied.size }
+  require every bit in 0..word_bits {
+    if has_bit(pattern.mask, bit) {
+      is_set_to(before[bit], after[bit], list, has_bit(pattern.bits, bit))
+    } else {
+      after[bit] == before[bit]
+    }
+  }
+
+  claim contents_of(after, occupied) == expected
+
+  prove every slot in 0..expected.size { contents_of(after, occupied)[slot] == expected[slot] } by {
+    block = slot / block_slots
+    at = slot % block_slots
+    word = bits_in(before, block, at)
+    tagged_are_listed(list, slot)
+    masked_bits_are_overwritten(word, pattern)
+    blocks.same_bits_are_equal(
+      bits_in(after, block, at),
+      if is_tagged(list, block, at) { meaning.overwritten(word, pattern) } else { word },
+    )
+  }
+}
+
+proof fn masked_bits_are_overwritten(word: u64, pattern: Pattern) {
+  claim every bit in 0..64 {
+    has_bit(meaning.overwritten(word, pattern), bit)
+      == if has_bit(pattern.mask, bit) { has_bit(pattern.bits, bit) } else { has_bit(word, bit) }
+  }
+}
