@@ -79,3 +79,28 @@ pub spec fn written(words: [u64?], slots: [Int], pattern: Pattern) -> List<u64?>
     }
   })
 }
+
+pub spec fn erased(words: [u64?], slots: [Int]) -> List<u64?> {
+  range_list(0, words.size).map(slot => if slots.has(slot) { none } else { words[slot] })
+}
+
+// How many of the slots before this one are empty. Those past the end of the list all are.
+pub spec fn empty_before(words: [u64?], slot: Int) -> Int {
+  claim result >= 0
+
+  if slot <= 0 {
+    0
+  } else {
+    empty_before(words, slot - 1) + Int(word_in(words, slot - 1) is none)
+  }
+}
+
+// True if every word is where it was, the nth record is in the nth slot that was empty, and there's
+// no other word. The list may have grown.
+pub spec fn is_loaded(before: [u64?], after: [u64?], records: [u64]) -> Bool {
+  after.size >= before.size
+    and empty_before(before, after.size) >= records.size
+    and every slot, word in after {
+      word == (word_in(before, slot) else records.get(empty_before(before, slot)))
+    }
+}

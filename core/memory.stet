@@ -1,11 +1,11 @@
 // The processor's words, stored as 64 bit columns, and their tags. A pass reads only the columns in
 // its mask, and handles 512 words at a time.
 
-part proofs/memory
+part proofs/memory, proofs/loading
 
 import ../meaning { Waiting, is_match, matches, misses, preferred, stored, word_in, words_in }
 import ../patterns { Pattern }
-import ./blocks { Block, Line, block_slots, has, lanes, no_slots, word_bits }
+import ./blocks { Block, Line, block_slots, has, lanes, no_slots, size_of, word_bits }
 
 // With more responders than this in a block, transposing it is faster than reading each by itself.
 const few_responders = 6
@@ -20,16 +20,16 @@ type Tags { block: Size, slots: Line }
 pub type Memory {
   columns: Columns,
   occupied: List<Line>,
-
-  // Every block before this one is full.
   first_open: Size,
 
   // Blocks with no responders are left out, so a pass over a few responders is quick however large
   // the memory is. They're in reverse storage order, so the first responder is cheap to remove.
   responders: List<Tags>,
-  pub readonly size: Size,
+  pub readonly size: Int,
 }
   claim every column in @columns { column.size == @occupied.size }
+  claim is_full_before(@occupied, @first_open)
+  claim @size == @occupied.sum(line => size_of(line))
   claim is_descending(@responders)
   // An empty slot is never tagged.
   claim every tags in @responders { is_occupied(tags, @occupied) }
@@ -41,6 +41,10 @@ pub type SetAside { tags: List<Tags>, groups: List<Group> }
 
 // A group's tags run from its start to the next group's.
 type Group { start: Size, label: Int }
+
+spec fn is_full_before(occupied: [Line], end: Int) -> Bool {
+  end <= occupied.size and every block in 0..end { size_of(occupied[block]) == block_slots }
+}
 
 spec fn is_descending(list: [Tags]) -> Bool {
   every j in 0..list.size {
@@ -99,46 +103,136 @@ pub fn Memory.new() -> Memory {
 
 // Puts each record in the first empty slot, untagged.
 pub fn Memory.load(edit self, records: [u64]) {
+  claim never panics
+  claim terminates
+  claim meaning.is_loaded(old @contents(), @contents(), records)
+  claim @tagged() == old @tagged() and @size == old @size + records.size
+
   var loaded: Size = 0
   while loaded < records.size {
-    while @first_open < @occupied.size and blocks.count(@occupied[@first_open]) == block_slots {
-      @first_open += 1
-    }
+    invariant loaded <= records.size and @size == old @size + loaded
+    invariant meaning.is_loaded(old @contents(), @contents(), records[..loaded])
+    decreases records.size - loaded
 
-    if @first_open == @occupied.size { @add_block() }
-    stored = @fill_block(@first_open, records[loaded..])
-    if stored == 0 { panic("a block that isn't full has room for a record") }
-    loaded += stored
+    spec before = @contents()
+    @find_open_block()
+    proof loads_are_joined(old @contents(), before, @contents(), records[..loaded], [])
+    spec grown = @contents()
+    taken = @fill_block(@first_open, records[loaded..])
+    proof loads_are_joined(
+      old @contents(),
+      grown,
+      @contents(),
+      records[..loaded],
+      records[loaded..][..taken],
+    )
+    loaded += taken
   }
-
-  @size += records.size
 }
 
-fn Memory.add_block(edit self) {
-  @occupied.push(no_slots)
-  for edit column in @columns { column.push(no_slots) }
+// Moves first_open to the first block that has an empty slot, adding one if need be.
+fn Memory.find_open_block(edit self) {
+  claim never panics
+  claim terminates
+  claim @first_open < @occupied.size and size_of(@occupied[@first_open]) < block_slots
+  claim meaning.is_loaded(old @contents(), @contents(), [])
+
+  while @first_open < @occupied.size and blocks.count(@occupied[@first_open]) == block_slots {
+    invariant is_full_before(@occupied, @first_open)
+
+    @first_open += 1
+  }
+
+  if @first_open == @occupied.size {
+    proof blocks.only_no_slots_is_empty(no_slots)
+    @occupied.push(no_slots)
+    for edit column in @columns { column.push(no_slots) }
+    proof block_is_added(old @columns, old @occupied, @columns)
+  }
 }
 
 // Stores as many of the records as the block has room for, and returns how many that was.
 simd fn Memory.fill_block(edit self, block: Size, records: [u64]) -> Size {
+  spec occupied = (old @occupied)[block]
+  proved require block == @first_open and block < @occupied.size
+  claim never panics
+  claim terminates
+  claim result == min(records.size, block_slots - size_of(occupied)) and @size == old @size + result
+  claim meaning.is_loaded(old @contents(), @contents(), records[..result])
+
   var words: Block = [no_slots; word_bits], filled = no_slots, taken: Size = 0
   for lane in 0..lanes {
+    invariant is_placed(occupied, records, words, filled, taken, lane * 64)
+
     var empty = ~@occupied[block][lane]
+    proof lane_is_begun(occupied, records, words, filled, taken, lane)
     while empty != 0 and taken < records.size {
+      invariant is_rest_of_lane(empty, occupied, lane)
+      invariant is_placed(
+        occupied,
+        records,
+        words,
+        filled,
+        taken,
+        lane * 64 + empty.trailing_zeros(),
+      )
+      decreases empty
+
+      spec (words_before, filled_before) = (words, filled)
       row = empty.trailing_zeros()
       words[row][lane] = records[taken]
       filled[lane] |= u64(1) << row
+      proof record_is_placed(
+        occupied, records, words_before, words, filled_before, filled, taken, lane, empty,
+      )
       empty &= empty - 1
       taken += 1
     }
+
+    proof gap_is_passed(
+      occupied,
+      records,
+      words,
+      filled,
+      taken,
+      lane * 64 + empty.trailing_zeros(),
+      lane * 64 + 64,
+    )
   }
 
+  spec rows = words
   blocks.transpose(edit words)
   for bit in 0..word_bits {
+    invariant every other in 0..word_bits {
+      if other < bit {
+        is_merged((old @columns)[other], @columns[other], block, filled, words[other])
+      } else {
+        @columns[other] == (old @columns)[other]
+      }
+    }
+
     @columns[bit][block] = blocks.union(blocks.without(@columns[bit][block], filled), words[bit])
   }
 
   @occupied[block] = blocks.union(@occupied[block], filled)
+  proof {
+    placed_are_counted(occupied, records, rows, filled, taken, @occupied[block])
+    sum_bounds(@occupied, line => size_of(line), 0, block_slots)
+    block_is_filled(
+      old @columns,
+      @columns,
+      old @occupied,
+      @occupied,
+      block,
+      records,
+      rows,
+      words,
+      filled,
+      taken,
+    )
+  }
+
+  @size += taken
   taken
 }
 
@@ -394,8 +488,22 @@ inline fn write_column(edit column: List<Line>, responders: [Tags], is_set: Bool
 
 // Empties every responder's slot.
 pub simd fn Memory.erase(edit self) {
-  for tags in @responders {
+  claim never panics
+  claim terminates
+  claim @tagged() == []
+  claim @contents() == meaning.erased(old @contents(), old @tagged()) by {
+    slots_are_erased(@columns, old @occupied, @occupied, old @responders)
+  }
+
+  for at, tags in @responders {
+    invariant is_set_to(old @occupied, @occupied, @responders[..at], false)
+    invariant every i in at..@responders.size { is_occupied(@responders[i], @occupied) }
+    invariant @size == @occupied.sum(line => size_of(line))
+    invariant is_full_before(@occupied, @first_open)
+
+    spec before = @occupied[tags.block]
     @occupied[tags.block] = blocks.without(@occupied[tags.block], tags.slots)
+    proof blocks.sizes_add_up(before, tags.slots, @occupied[tags.block])
     @first_open = min(@first_open, tags.block)
     @size -= blocks.count(tags.slots)
   }

@@ -77,6 +77,20 @@ proof fn slot_is_counted(line: Line, at: Int, end: Int) {
   claim count_before(line, end) > 0
 }
 
+pub proof fn sizes_add_up(whole: Line, a: Line, b: Line) {
+  require every at in 0..block_slots { Int(has(whole, at)) == Int(has(a, at)) + Int(has(b, at)) }
+  claim size_of(whole) == size_of(a) + size_of(b)
+
+  prove every end in 0..block_slots + 1 {
+    count_before(whole, end) == count_before(a, end) + count_before(b, end)
+  }
+}
+
+pub proof fn full_line_has_all(line: Line, at: Int, end: Int) {
+  require 0 <= at < end, count_before(line, end) == end
+  claim has(line, at)
+}
+
 // ## Transposing
 
 spec fn cell(block: Block, lane: Int, row: Int, bit: Int) -> Bool {

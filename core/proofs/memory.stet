@@ -462,3 +462,15 @@ proof fn masked_bits_are_overwritten(word: u64, pattern: Pattern) {
       == if has_bit(pattern.mask, bit) { has_bit(pattern.bits, bit) } else { has_bit(word, bit) }
   }
 }
+
+proof fn slots_are_erased(columns: Columns, before: [Line], after: [Line], list: [Tags]) {
+  spec expected = meaning.erased(contents_of(columns, before), slots_of(list))
+
+  require is_set_to(before, after, list, false)
+
+  claim contents_of(columns, after) == expected
+
+  prove every slot in 0..expected.size { contents_of(columns, after)[slot] == expected[slot] } by {
+    tagged_are_listed(list, slot)
+  }
+}
