@@ -6,6 +6,7 @@ pub module
 
 import ./core/memory { Memory, SetAside }
 import ./instructions
+import ./meaning { State }
 import ./patterns
 
 pub type Pattern = patterns.Pattern
@@ -41,38 +42,124 @@ pub fn decode(bytes: [u8]) -> List<Instruction> fails InvalidProgram { instructi
 // Words and their tags last from one run to the next.
 pub type Machine { memory: Memory }
 
-pub fn Machine.new() -> Machine { Machine { memory: Memory.new() } }
+// The word in each slot, or none if it's empty.
+pub spec fn Machine.contents(self) -> List<u64?> { @memory.contents() }
+
+// The numbers of the responders' slots. They're in storage order, and none is empty.
+pub spec fn Machine.tagged(self) -> List<Int> {
+  claim meaning.is_ascending(result)
+  claim every slot in result { meaning.word_in(@contents(), slot) is not none }
+
+  @memory.tagged()
+}
+
+// The plain machine that has the same words and tags, at the start of a run.
+internal spec fn Machine.plain(self) -> State { State { words: @contents(), tagged: @tagged() } }
+
+// True if the machine and an outcome have all that a caller can see of this state.
+internal spec fn Machine.shows(self, outcome: Outcome, state: State) -> Bool {
+  @contents() == state.words
+    and @tagged() == state.tagged
+    and outcome.selected == state.selected
+    and outcome.passes.compares == state.compares
+    and outcome.passes.writes == state.writes
+}
+
+pub fn Machine.new() -> Machine {
+  claim result.contents() == [] and result.tagged() == []
+
+  Machine { memory: Memory.new() }
+}
 
 // Puts each record in the first empty slot, untagged. Memory grows when there's none.
-pub fn Machine.load(edit self, records: [u64]) { @memory.load(records) }
+pub fn Machine.load(edit self, records: [u64]) {
+  claim never panics
+  claim terminates
+  claim meaning.is_loaded(old @contents(), @contents(), records) and @tagged() == old @tagged()
+
+  @memory.load(records)
+}
 
 // Returns every stored word, in storage order.
-pub fn Machine.records(self) -> List<u64> { @memory.words() }
+pub fn Machine.records(self) -> List<u64> {
+  claim never panics
+  claim result == meaning.records_in(@contents())
 
-pub fn Machine.record_count(self) -> Size { @memory.size }
+  @memory.words()
+}
 
-pub fn Machine.responder_count(self) -> Int { @memory.responder_count() }
+pub fn Machine.record_count(self) -> Size {
+  claim result == meaning.records_in(@contents()).size
+
+  Size(@memory.record_count())
+}
+
+pub fn Machine.responder_count(self) -> Int {
+  claim never panics
+  claim result == @tagged().size
+
+  @memory.responder_count()
+}
 
 // Runs a program until it passes its last instruction. A program can loop forever, so if you don't
 // trust it, set max_steps to the most instructions that it may run.
 pub fn Machine.run(edit self, program: [u8], max_steps: Size? = none) -> Outcome
     fails InvalidProgram | OutOfSteps {
+  spec start = (old self).plain()
+  claim never panics except [step_count_is_full]
+  claim fails InvalidProgram(_) == (instructions.decode(program) fails _)
   claim if fails InvalidProgram(_) { identical(self, old self) }
+
+  // It does just what the plain machine does, and stops when that ends or at the limit.
+  claim if succeeds and instructions.decode(program) returns code {
+    any steps: Int {
+      0 <= steps <= (max_steps else steps)
+        and start.after(code, steps).next == code.size
+        and @shows(result, start.after(code, steps))
+    }
+  }
+
+  claim if fails OutOfSteps(stop) and instructions.decode(program) returns code {
+    max_steps == stop.max_steps
+      and start.after(code, stop.max_steps).next != code.size
+      and @shows(stop.so_far, start.after(code, stop.max_steps))
+  }
 
   code = instructions.decode(program)
   var outcome = Outcome {}, aside = SetAside.new(), at = 0, steps = 0
   while at < code.size {
-    invariant aside.fits(@memory)
+    invariant @state(outcome, aside, at) == start.after(code, steps)
+    invariant aside.fits(@memory) and stays_inside(@state(outcome, aside, at), code)
+    invariant 0 <= steps <= (max_steps else steps)
+    invariant 0 <= outcome.passes.compares <= steps and 0 <= outcome.passes.writes <= steps
 
     if max_steps is some(limit) and steps == limit {
       fail OutOfSteps { max_steps: limit, so_far: outcome }
     }
 
+    steps = steps.checked_add(1) else step_count_is_full()
     at = @execute(code[at], at, edit outcome, edit aside)
-    steps += 1
   }
 
   outcome
+}
+
+// Only a run with no limit can get here, after 2^63 instructions, which would take centuries.
+fn step_count_is_full() -> never { panic("the run has more steps than an Int can count") }
+
+spec fn Machine.state(self, outcome: Outcome, aside: SetAside, at: Int) -> State {
+  State {
+    ..@plain(),
+    stack: aside.stack(),
+    next: at,
+    selected: outcome.selected,
+    compares: outcome.passes.compares,
+    writes: outcome.passes.writes,
+  }
+}
+
+spec fn stays_inside(state: State, code: [Instruction]) -> Bool {
+  0 <= state.next <= code.size and every group in state.stack { 0 <= group.label <= code.size }
 }
 
 // Returns the position of the instruction to run next.
@@ -84,7 +171,14 @@ fn Machine.execute(
   edit aside: SetAside,
 ) -> Int {
   proved require aside.fits(@memory)
+  proved require 0 <= at < 1 << 56
+  proved require outcome.passes.compares < Int.max_value()
+    and outcome.passes.writes < Int.max_value()
+  claim never panics
+  claim terminates
   claim aside.fits(@memory)
+  claim @state(outcome, aside, result)
+    == (old self).state(old outcome, old aside, at).step(instruction)
 
   outcome.passes.count(instruction)
   match instruction {

@@ -79,6 +79,15 @@ fn with_distance(opcode: u8, distance: i32) -> List<u8> {
   bytes
 }
 
+// Every jump lands on an instruction, or just after the last one, which ends the run.
+pub spec fn jumps_stay_inside(program: [Instruction]) -> Bool {
+  every at, instruction in program {
+    if instruction is :jump(distance) | :jump_if_any(distance) | :jump_if_none(distance) {
+      0 <= at + distance <= program.size
+    }
+  }
+}
+
 pub fn decode(bytes: [u8]) -> List<Instruction> fails InvalidProgram {
   claim never panics
   claim terminates
@@ -86,14 +95,7 @@ pub fn decode(bytes: [u8]) -> List<Instruction> fails InvalidProgram {
   // No byte is skipped or misread.
   claim if succeeds { encode(result) == bytes }
 
-  // Every jump lands on an instruction, or just after the last one, which ends the run.
-  claim if succeeds {
-    every at, instruction in result {
-      if instruction is :jump(distance) | :jump_if_any(distance) | :jump_if_none(distance) {
-        0 <= at + distance <= result.size
-      }
-    }
-  }
+  claim if succeeds { jumps_stay_inside(result) }
 
   var program = List<Instruction>(), offsets = List<Size>(), input = cursor.new(bytes)
   while not input.is_at_end() {

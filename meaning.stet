@@ -4,6 +4,7 @@
 // A memory is a list of words, with none in each empty slot. A set of responders is a list of the
 // slots' numbers.
 
+import ./instructions { Instruction }
 import ./patterns { Pattern }
 
 pub spec fn word_in(words: [u64?], slot: Int) -> u64? {
@@ -103,4 +104,77 @@ pub spec fn is_loaded(before: [u64?], after: [u64?], records: [u64]) -> Bool {
     and every slot, word in after {
       word == (word_in(before, slot) else records.get(empty_before(before, slot)))
     }
+}
+
+// ## Running a program
+
+// The whole machine, partway through a run. `next` is the position of the instruction to run next.
+pub spec data State {
+  words: List<u64?>,
+  tagged: List<Int>,
+  stack: List<Waiting> = [],
+  next: Int = 0,
+  selected: List<u64> = [],
+  compares: Int = 0,
+  writes: Int = 0,
+}
+
+// README.md's table of instructions.
+pub spec fn State.step(self, instruction: Instruction) -> State {
+  moved = State { ..self, next: @next + 1 }
+  compared = State { ..moved, compares: @compares + 1 }
+  match instruction {
+    :search(pattern) => State {
+      ..compared,
+      tagged: matches(@words, range_list(0, @words.size), pattern),
+    }
+    :narrow(pattern) => State { ..compared, tagged: matches(@words, @tagged, pattern) }
+    :prefer(pattern) => State { ..compared, tagged: preferred(@words, @tagged, pattern) }
+    :split(pattern) => State {
+      ..compared,
+      tagged: preferred(@words, @tagged, pattern),
+      stack: after_split(@stack, @words, @tagged, pattern, @next + 1),
+    }
+    :write(pattern) => State {
+      ..moved,
+      writes: @writes + 1,
+      words: written(@words, @tagged, pattern),
+    }
+    :erase => State { ..moved, writes: @writes + 1, words: erased(@words, @tagged), tagged: [] }
+    :keep_first => State { ..moved, tagged: @tagged.first_items(1) }
+    :read_next => if @tagged.is_empty() {
+      moved
+    } else {
+      State { ..moved, selected: @selected + words_in(@words, @tagged[..1]), tagged: @tagged[1..] }
+    }
+    :read_all => State { ..moved, selected: @selected + words_in(@words, @tagged) }
+    :jump(distance) => State { ..self, next: @next + distance }
+    :jump_if_any(distance) => if @tagged.is_empty() {
+      moved
+    } else {
+      State { ..self, next: @next + distance }
+    }
+    :jump_if_none(distance) => if @tagged.is_empty() {
+      State { ..self, next: @next + distance }
+    } else {
+      moved
+    }
+    :resume => if @stack.last() is some(top) {
+      State {
+        ..self,
+        tagged: stored(@words, top.slots),
+        stack: @stack[..@stack.size - 1],
+        next: top.label,
+      }
+    } else {
+      moved
+    }
+  }
+}
+
+// The state after some steps of a program. Once that has ended, it stays as it is.
+pub spec fn State.after(self, program: [Instruction], steps: Int) -> State {
+  if steps <= 0 { return self }
+  state = @after(program, steps - 1)
+  if program.get(state.next) is some(instruction) { state.step(instruction) } else { state }
 }

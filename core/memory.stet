@@ -25,7 +25,7 @@ pub type Memory {
   // Blocks with no responders are left out, so a pass over a few responders is quick however large
   // the memory is. They're in reverse storage order, so the first responder is cheap to remove.
   responders: List<Tags>,
-  pub readonly size: Int,
+  size: Int,
 }
   claim every column in @columns { column.size == @occupied.size }
   claim is_full_before(@occupied, @first_open)
@@ -92,6 +92,8 @@ pub fn SetAside.new() -> SetAside {
 }
 
 pub fn Memory.new() -> Memory {
+  claim result.contents() == [] and result.tagged() == []
+
   Memory {
     columns: [List<Line>(); word_bits],
     occupied: [],
@@ -542,6 +544,14 @@ pub fn Memory.read_next(edit self) -> u64? {
   rest = blocks.without(slots, blocks.first_only(slots))
   if not blocks.is_empty(rest) { @responders.push(Tags { block, slots: rest }) }
   @word_at(block, lane, slots[lane].trailing_zeros())
+}
+
+pub fn Memory.record_count(self) -> Int {
+  claim result == meaning.records_in(@contents()).size by {
+    stored_are_counted(@columns, @occupied, @occupied.size)
+  }
+
+  @size
 }
 
 pub fn Memory.has_responders(self) -> Bool {

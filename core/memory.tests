@@ -18,7 +18,7 @@ test "records come back as they were loaded, at the edges of lanes and blocks" {
   first_batch = min(each(0, 1, 64, 512), words.size)
   var memory = holding(words[..first_batch])
   memory.load(words[first_batch..])
-  expect memory.words() == words and memory.size == words.size
+  expect memory.words() == words and memory.record_count() == words.size
 }
 
 test "a search finds the words that match" (seed: u64, bits: u64, mask: u64) {
@@ -83,7 +83,7 @@ test "an erased word doesn't match, though its bits are still in the columns" {
   var memory = holding([5, 6, 5])
   memory.search(Pattern { bits: 5, mask: 7 })
   memory.erase()
-  expect memory.size == 1 and not memory.has_responders()
+  expect memory.record_count() == 1 and not memory.has_responders()
   memory.search(Pattern { bits: 5, mask: 7 })
   expect memory.responder_words() == []
   memory.search(anything)

@@ -388,6 +388,17 @@ proof fn block_is_stored(columns: Columns, occupied: [Line], block: Int) {
     == range_list(0, start) + range_list(start, start + block_slots)
 }
 
+proof fn stored_are_counted(columns: Columns, occupied: [Line], end: Int) {
+  require 0 <= end <= occupied.size
+  claim stored(contents_of(columns, occupied), range_list(0, end * block_slots)).size
+    == occupied[..end].sum(line => size_of(line))
+
+  if end > 0 {
+    stored_are_counted(columns, occupied, end - 1)
+    block_is_stored(columns, occupied, end - 1)
+  }
+}
+
 // ## Writing
 
 spec fn is_tagged(list: [Tags], block: Int, at: Int) -> Bool {
