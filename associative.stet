@@ -132,6 +132,7 @@ pub fn Machine.run(edit self, program: [u8], max_steps: Size? = none) -> Outcome
     invariant aside.fits(@memory) and stays_inside(@state(outcome, aside, at), code)
     invariant 0 <= steps <= (max_steps else steps)
     invariant 0 <= outcome.passes.compares <= steps and 0 <= outcome.passes.writes <= steps
+    decreases (max_steps else Int.max_value()) - steps
 
     if max_steps is some(limit) and steps == limit {
       fail OutOfSteps { max_steps: limit, so_far: outcome }

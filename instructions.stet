@@ -97,9 +97,23 @@ pub fn decode(bytes: [u8]) -> List<Instruction> fails InvalidProgram {
 
   claim if succeeds { jumps_stay_inside(result) }
 
+  // Every valid program is accepted, and comes back as it was.
+  claim every valid: List<Instruction> {
+    if jumps_stay_inside(valid) and bytes == valid.flat_map(instruction => bytes_of(instruction)) {
+      succeeds and result == valid
+    }
+  }
+
   var program = List<Instruction>(), offsets = List<Size>(), input = cursor.new(bytes)
   while not input.is_at_end() {
     invariant bytes == program.flat_map(instruction => bytes_of(instruction)) + input.rest
+    invariant every valid: List<Instruction> {
+      if bytes == valid.flat_map(instruction => bytes_of(instruction)) {
+        program.size <= valid.size
+          and program == valid[..program.size]
+          and input.rest == valid[program.size..].flat_map(instruction => bytes_of(instruction))
+      }
+    }
 
     offset = input.position()
     found = read_instruction(edit input) catch _ {
@@ -124,6 +138,9 @@ pub fn decode(bytes: [u8]) -> List<Instruction> fails InvalidProgram {
 // Returns none for an unknown opcode. Zero is one, so a buffer that was never filled is refused.
 fn read_instruction(edit input: Cursor) -> Instruction? fails cursor.Error {
   claim if succeeds and result is some(found) { old input.rest == bytes_of(found) + input.rest }
+  claim every next: Instruction {
+    if (old input.rest).starts_with(bytes_of(next)) { succeeds and result == next }
+  }
 
   match input.u8() {
     0x01 => :search(read_pattern(edit input))
