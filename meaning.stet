@@ -5,7 +5,7 @@
 // slots' numbers.
 
 import ./instructions { Instruction }
-import ./patterns { Pattern }
+import ./patterns { Field, Pattern }
 
 pub spec fn word_in(words: [u64?], slot: Int) -> u64? {
   if 0 <= slot < words.size { words[slot] } else { none }
@@ -177,4 +177,30 @@ pub spec fn State.after(self, program: [Instruction], steps: Int) -> State {
   if steps <= 0 { return self }
   state = @after(program, steps - 1)
   if program.get(state.next) is some(instruction) { state.step(instruction) } else { state }
+}
+
+// ## What the routines work out
+
+pub spec fn number_in(words: [u64?], slot: Int, field: Field) -> u64 {
+  field.get(word_in(words, slot) else 0)
+}
+
+// The slots that have the least number in the field.
+pub spec fn least(words: [u64?], slots: [Int], field: Field) -> List<Int> {
+  slots.filter(slot => every other in slots {
+    number_in(words, slot, field) <= number_in(words, other, field)
+  })
+}
+
+pub spec fn greatest(words: [u64?], slots: [Int], field: Field) -> List<Int> {
+  slots.filter(slot => every other in slots {
+    number_in(words, slot, field) >= number_in(words, other, field)
+  })
+}
+
+// True if the routine's instructions are the next ones to run, and no responder's slot is empty.
+pub spec fn State.is_at(self, program: [Instruction], routine: [Instruction]) -> Bool {
+  0 <= @next <= program.size - routine.size
+    and (every at, instruction in routine { program[@next + at] == instruction })
+    and every slot in @tagged { word_in(@words, slot) is not none }
 }

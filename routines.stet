@@ -3,16 +3,25 @@
 
 pub module
 
+part proofs/extremes
+
 import ./associative { Field, Instruction, Pattern, anything }
+import ./meaning { State, is_match, matches, misses, number_in, preferred, word_in }
 
 // Leaves tagged those of the responders that have the least number in the field, including ties. It
 // takes one compare for each bit of the field.
 pub fn minimum(field: Field) -> List<Instruction> {
+  claim never panics
+  claim prefers_each_bit(result, field, false)
+
   bits_from_top(field).map(bit => Instruction.prefer(Pattern { bits: 0, mask: bit }))
 }
 
 // The same for the greatest number.
 pub fn maximum(field: Field) -> List<Instruction> {
+  claim never panics
+  claim prefers_each_bit(result, field, true)
+
   bits_from_top(field).map(bit => Instruction.prefer(Pattern { bits: bit, mask: bit }))
 }
 
