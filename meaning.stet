@@ -198,6 +198,42 @@ pub spec fn greatest(words: [u64?], slots: [Int], field: Field) -> List<Int> {
   })
 }
 
+// True if `order` has the same slots, by ascending number, with ties in storage order.
+pub spec fn is_sorted_from(words: [u64?], slots: [Int], field: Field, order: [Int]) -> Bool {
+  is_permutation(order, slots) and every j in 0..order.size {
+    every i in 0..j { comes_before(words, order[i], order[j], field) }
+  }
+}
+
+pub spec fn comes_before(words: [u64?], a: Int, b: Int, field: Field) -> Bool {
+  number_in(words, a, field) < number_in(words, b, field)
+    or (number_in(words, a, field) == number_in(words, b, field) and a < b)
+}
+
+// The top `depth` bits of the number in a slot.
+pub spec fn prefix(words: [u64?], slot: Int, field: Field, depth: Int) -> u64 {
+  opaque
+
+  if 0 < depth <= field.width { number_in(words, slot, field) >> (field.width - depth) } else { 0 }
+}
+
+// How many different prefixes of this length the slots' numbers have.
+pub spec fn prefixes_of_length(words: [u64?], slots: [Int], field: Field, length: Int) -> Int {
+  last = slots.last() else return 0
+  earlier = slots[..slots.size - 1]
+  is_new = every other in earlier {
+    prefix(words, other, field, length) != prefix(words, last, field, length)
+  }
+
+  prefixes_of_length(words, earlier, field, length) + Int(is_new)
+}
+
+// One for each distinct prefix short of the whole field, or with no responders one for each bit.
+pub spec fn compares_to_sort(words: [u64?], slots: [Int], field: Field) -> Int {
+  if slots.is_empty() { return field.width }
+  range_list(0, field.width).sum(length => prefixes_of_length(words, slots, field, length))
+}
+
 // True if the routine's instructions are the next ones to run, and no responder's slot is empty.
 pub spec fn State.is_at(self, program: [Instruction], routine: [Instruction]) -> Bool {
   0 <= @next <= program.size - routine.size

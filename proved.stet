@@ -41,6 +41,29 @@ pub fn find_maximum(edit machine: Machine, field: Field) -> Outcome {
   run_to_end(edit machine, program, proof_only(Steps { count: field.width }))
 }
 
+// Each responder is selected once, in ascending order of the field, with ties in storage order. No
+// word changes, and the greatest stay tagged.
+pub fn sort_responders(edit machine: Machine, field: Field) -> Outcome {
+  spec words = old machine.contents()
+  spec responders = old machine.tagged()
+  spec order = routines.sort_order(words, responders, field, 0)
+  claim meaning.is_sorted_from(words, responders, field, order)
+  claim succeeds and result.selected == meaning.words_in(words, order)
+  claim succeeds
+    and result.passes.compares == meaning.compares_to_sort(words, responders, field)
+    and result.passes.writes == 0
+  claim machine.contents() == words
+    and machine.tagged() == meaning.greatest(words, responders, field)
+
+  program = routines.sort(field)
+  proof routines.responders_are_sorted(machine.plain(), program, field)
+  run_to_end(
+    edit machine,
+    program,
+    proof_only(Steps { count: routines.sort_steps(words, responders, field, 0) + 1 }),
+  )
+}
+
 spec data Steps { count: Int }
 
 // If the plain machine reaches a program's end, the real one ends in the same state.

@@ -3,10 +3,12 @@
 
 pub module
 
-part proofs/extremes
+part proofs/extremes, proofs/sorting
 
 import ./associative { Field, Instruction, Pattern, anything }
-import ./meaning { State, is_match, matches, misses, number_in, preferred, word_in }
+import ./meaning {
+  State, is_match, matches, misses, number_in, preferred, prefix, word_in, words_in,
+}
 
 // Leaves tagged those of the responders that have the least number in the field, including ties. It
 // takes one compare for each bit of the field.
@@ -34,6 +36,9 @@ pub fn maximum(field: Field) -> List<Instruction> {
 //
 // It ends by resuming until no group is left, so that includes any that you had set aside.
 pub fn sort(field: Field) -> List<Instruction> {
+  claim never panics
+  claim result.size == field.width + 2 and is_sort_at(result, 0, field)
+
   splits = bits_from_top(field).map(bit => Instruction.split(Pattern { bits: 0, mask: bit }))
   splits + [:read_all, :resume]
 }

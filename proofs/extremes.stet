@@ -37,13 +37,6 @@ spec fn bit_pattern(field: Field, depth: Int, wants_one: Bool) -> Pattern {
   Pattern { bits: if wants_one { bit } else { 0 }, mask: bit }
 }
 
-// The top `depth` bits of the number in a slot.
-spec fn prefix(words: [u64?], slot: Int, field: Field, depth: Int) -> u64 {
-  opaque
-
-  if 0 < depth <= field.width { number_in(words, slot, field) >> (field.width - depth) } else { 0 }
-}
-
 // True if the slots are all occupied, and their numbers have the same top bits.
 spec fn share_prefix(words: [u64?], slots: [Int], field: Field, depth: Int) -> Bool {
   every a in slots {
