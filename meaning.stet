@@ -234,6 +234,59 @@ pub spec fn compares_to_sort(words: [u64?], slots: [Int], field: Field) -> Int {
   range_list(0, field.width).sum(length => prefixes_of_length(words, slots, field, length))
 }
 
+// The addend is no wider than the total, and no bit has two jobs.
+pub spec fn can_add(addend: Field, total: Field, carry: Int, among: Pattern) -> Bool {
+  addend.width <= total.width and every bit in 0..64 {
+    Int(is_in(addend, bit))
+        + Int(is_in(total, bit))
+        + Int(bit == carry)
+        + Int(has_bit(among.mask, bit))
+      <= 1
+  }
+}
+
+pub spec fn is_in(field: Field, bit: Int) -> Bool { field.start <= bit < field.start + field.width }
+
+// If the word matches, its total and its carry bit now hold the whole sum, and no other bit has
+// changed. If it doesn't, nothing has.
+pub spec fn is_added(
+  before: u64,
+  after: u64,
+  addend: Field,
+  total: Field,
+  carry: Int,
+  among: Pattern,
+) -> Bool {
+  if not is_match(before, among) { return after == before }
+  carried = if has_bit(after, carry) { 1 << total.width } else { 0 }
+  total.get(after) + carried == total.get(before) + addend.get(before) and every bit in 0..64 {
+    is_in(total, bit) or bit == carry or has_bit(after, bit) == has_bit(before, bit)
+  }
+}
+
+// The same for a whole memory, whose empty slots stay empty.
+pub spec fn are_added(
+  before: [u64?],
+  after: [u64?],
+  addend: Field,
+  total: Field,
+  carry: Int,
+  among: Pattern,
+) -> Bool {
+  after.size == before.size and every slot, content in before {
+    if content is some(word) {
+      after[slot] is some(sum) and is_added(word, sum, addend, total, carry, among)
+    } else {
+      after[slot] is none
+    }
+  }
+}
+
+// How many compares an addition takes, and how many writes.
+pub spec fn passes_to_add(addend: Field, total: Field) -> Int {
+  1 + 4 * addend.width + 2 * (total.width - addend.width)
+}
+
 // True if the routine's instructions are the next ones to run, and no responder's slot is empty.
 pub spec fn State.is_at(self, program: [Instruction], routine: [Instruction]) -> Bool {
   0 <= @next <= program.size - routine.size

@@ -1,7 +1,7 @@
 // Rules that span several calls. Each function makes the package's real calls, and its claims are
 // proved for every machine that a caller could have. Nothing calls them.
 
-import ./associative { Field, Instruction, Machine, Outcome, Passes, encode }
+import ./associative { Field, Instruction, Machine, Outcome, Passes, Pattern, encode }
 import ./instructions { jumps_stay_inside }
 import ./meaning
 import ./routines
@@ -62,6 +62,29 @@ pub fn sort_responders(edit machine: Machine, field: Field) -> Outcome {
     program,
     proof_only(Steps { count: routines.sort_steps(words, responders, field, 0) + 1 }),
   )
+}
+
+// Every word that matches gets the sum of ordinary arithmetic, and nothing else changes but tags.
+pub fn add_fields(
+  edit machine: Machine,
+  addend: Field,
+  total: Field,
+  carry: routines.Bit,
+  among: Pattern,
+) -> Outcome {
+  spec passes = meaning.passes_to_add(addend, total)
+  claim succeeds == meaning.can_add(addend, total, carry, among)
+  claim if succeeds {
+    meaning.are_added(old machine.contents(), machine.contents(), addend, total, carry, among)
+  }
+
+  claim if succeeds {
+    result.selected == [] and result.passes.compares == passes and result.passes.writes == passes
+  }
+
+  program = routines.add(addend, total, carry, among)
+  proof routines.rules_are_run(machine.plain(), program, program, passes)
+  run_to_end(edit machine, program, proof_only(Steps { count: program.size }))
 }
 
 spec data Steps { count: Int }

@@ -3,7 +3,7 @@
 
 pub module
 
-part proofs/extremes, proofs/sorting
+part proofs/extremes, proofs/sorting, proofs/adding
 
 import ./associative { Field, Instruction, Pattern, anything }
 import ./meaning {
@@ -81,22 +81,59 @@ const changing_rows = [
 // two of each for every further bit of the total.
 pub fn add(addend: Field, total: Field, carry: Bit, among: Pattern = anything) -> List<Instruction>
     fails InvalidLayout {
+  spec layout = Layout { addend, total, carry, among }
+  claim never panics
+  claim succeeds == meaning.can_add(addend, total, carry, among)
+  claim if succeeds {
+    are_rules(result) and result.size == 2 * meaning.passes_to_add(addend, total)
+  }
+
+  claim if succeeds {
+    every word: u64 {
+      meaning.is_added(word, rewritten(word, result), addend, total, carry, among)
+    }
+  } by {
+    sum_is_whole(layout, word, rewritten(word, result))
+  }
+
   carry_bit = u64(1) << carry
+  proof masks_decide_layout(layout)
   if addend.width > total.width { fail :addend_too_wide }
   if any_overlap([addend.mask(), total.mask(), carry_bit, among.mask]) { fail :overlap }
 
   var program: List<Instruction> = [:search(among), :write(Pattern { bits: 0, mask: carry_bit })]
+  prove every word: u64 { is_partway(layout, word, rewritten(word, program), 0) } by {
+    carry_is_cleared(layout, word)
+  }
+
   for place in 0..total.width {
+    invariant are_rules(program) and program.size == 2 + 4 * (place + min(place, addend.width))
+    invariant every word: u64 { is_partway(layout, word, rewritten(word, program), place) }
+
+    spec earlier = program
     total_bit = u64(1) << (total.start + place)
 
     // Past its last bit, the addend is zero.
     addend_bit = if place < addend.width { u64(1) << (addend.start + place) } else { 0 }
-    for row in changing_rows {
+    for done, row in changing_rows {
+      invariant are_rules(program)
+      invariant program.size
+        == earlier.size + 2 * if place < addend.width { done } else { max(done - 2, 0) }
+      invariant every word: u64 {
+        rewritten(word, program) == after_rows(layout, rewritten(word, earlier), place, done)
+      }
+
       if row.addend and addend_bit == 0 { continue }
       incoming = with_bit(with_bit(among, carry_bit, row.carry), addend_bit, row.addend)
       outgoing = with_bit(anything, carry_bit, row.total)
       program.push(:search(with_bit(incoming, total_bit, row.total)))
       program.push(:write(with_bit(outgoing, total_bit, not row.total)))
+    }
+
+    prove every word: u64 {
+      is_partway(layout, word, rewritten(word, program), place + 1)
+    } by {
+      place_is_added(layout, word, rewritten(word, earlier), place)
     }
   }
 
@@ -104,8 +141,13 @@ pub fn add(addend: Field, total: Field, carry: Bit, among: Pattern = anything) -
 }
 
 fn any_overlap(masks: [u64]) -> Bool {
+  claim result == not every bit in 0..64 { uses_of(masks, bit) <= 1 }
+
   var used: u64 = 0
-  for mask in masks {
+  for at, mask in masks {
+    invariant every bit in 0..64 { uses_of(masks[..at], bit) == Int(has_bit(used, bit)) }
+
+    proof if used & mask != 0 { bit_is_shared(masks, at, used) }
     if used & mask != 0 { return true }
     used |= mask
   }
