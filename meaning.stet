@@ -16,6 +16,12 @@ pub spec fn is_match(word: u64?, pattern: Pattern) -> Bool {
   word is some(bits) and bits & pattern.mask == pattern.bits & pattern.mask
 }
 
+pub proof fn match_is_by_bits(word: u64, pattern: Pattern) {
+  claim is_match(word, pattern) == every bit in 0..64 {
+    not has_bit(pattern.mask, bit) or has_bit(word, bit) == has_bit(pattern.bits, bit)
+  }
+}
+
 pub spec fn matches(words: [u64?], slots: [Int], pattern: Pattern) -> List<Int> {
   slots.filter(slot => is_match(word_in(words, slot), pattern))
 }

@@ -35,6 +35,7 @@ pub fn Field.pack(self, value: u64) -> u64 {
 // Returns the pattern that looks for the value in this field, or writes it there.
 pub fn Field.holding(self, value: u64) -> Pattern {
   require value.bit_width() <= @width
+  claim result.mask == @mask() and @get(result.bits) == value
 
   Pattern { bits: @pack(value), mask: @mask() }
 }

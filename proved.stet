@@ -3,8 +3,106 @@
 
 import ./associative { Field, Instruction, Machine, Outcome, Passes, Pattern, encode }
 import ./instructions { jumps_stay_inside }
-import ./meaning
+import ./meaning { word_in }
 import ./routines
+
+// ## SPEC.md's rules
+// These are worded from the spec, a bit or a slot at a time, and not from the plain machine's step,
+// so that a slip in that can't hide the same slip in the code.
+
+// A search tags the stored words that match, and nothing else. So it never tags an empty slot, even
+// if the mask is zero.
+pub fn search_for(edit machine: Machine, pattern: Pattern) -> Outcome {
+  claim succeeds and machine.contents() == old machine.contents()
+  claim every slot: Int {
+    machine.tagged().has(slot)
+      == (word_in(machine.contents(), slot) is some(word) and every bit in 0..64 {
+        not has_bit(pattern.mask, bit) or has_bit(word, bit) == has_bit(pattern.bits, bit)
+      })
+  } by {
+    meaning.match_is_by_bits(word_in(machine.contents(), slot) else 0, pattern)
+  }
+
+  run_to_end(edit machine, [:search(pattern)], proof_only(Steps { count: 1 }))
+}
+
+// A write changes only the masked bits of tagged words, and sets all of those.
+pub fn write_to_responders(edit machine: Machine, pattern: Pattern) -> Outcome {
+  spec before = old machine.contents()
+  claim succeeds and machine.tagged() == old machine.tagged()
+  claim machine.contents().size == before.size
+  claim every slot, content in machine.contents() {
+    if machine.tagged().has(slot) {
+      content is some(word) and before[slot] is some(was) and every bit in 0..64 {
+        has_bit(word, bit)
+          == has_bit(if has_bit(pattern.mask, bit) { pattern.bits } else { was }, bit)
+      }
+    } else {
+      content == before[slot]
+    }
+  }
+
+  run_to_end(edit machine, [:write(pattern)], proof_only(Steps { count: 1 }))
+}
+
+const stepping: List<Instruction> = [:read_next, :jump_if_any(-1)]
+
+// Stepping through the responders visits each exactly once, in the order of `tagged`. That function
+// claims that this is storage order.
+pub fn step_through(edit machine: Machine) -> Outcome {
+  spec responders = old machine.tagged()
+  claim succeeds and result.selected.size == responders.size
+  claim succeeds
+    and every at, slot in responders { word_in(machine.contents(), slot) == result.selected[at] }
+  claim machine.tagged() == [] and machine.contents() == old machine.contents()
+
+  proof responders_are_stepped(machine.plain(), max(responders.size, 1))
+  run_to_end(edit machine, stepping, proof_only(Steps { count: 2 * max(responders.size, 1) }))
+}
+
+// ## No record is lost
+
+// Loading overwrites no word.
+pub fn load_more(edit machine: Machine, records: [u64]) {
+  claim every slot, content in old machine.contents() {
+    content is none or machine.contents()[slot] == content
+  }
+
+  machine.load(records)
+}
+
+// A new machine gives back what was loaded.
+pub fn load_and_read(records: [u64]) -> List<u64> {
+  claim result == records
+
+  var machine = Machine.new()
+  machine.load(records)
+  proof first_load_is_in_order(machine.contents(), records)
+  machine.records()
+}
+
+// A program that neither writes nor erases changes no word, however it ends.
+pub fn run_read_only(edit machine: Machine, bytes: [u8], max_steps: Size?) -> Outcome {
+  claim if associative.decode(bytes) returns code and is_read_only(code) {
+    machine.contents() == old machine.contents()
+  }
+
+  proof if associative.decode(bytes) returns code and is_read_only(code) {
+    prove every steps: Int {
+      machine.plain().after(code, steps).words == machine.contents()
+    } by {
+      words_are_kept(machine.plain(), code, steps)
+    }
+  }
+
+  machine.run(bytes, max_steps)
+}
+
+spec fn is_read_only(program: [Instruction]) -> Bool {
+  every instruction in program { instruction is not :write(_) | :erase }
+}
+
+// ## Bytes
 
 // Decoding undoes encoding, for every program whose jumps stay inside it.
 pub proof fn program_reads_back(program: [Instruction]) {
@@ -19,6 +117,8 @@ pub fn run_untrusted(edit machine: Machine, bytes: [u8], max_steps: Size) -> Out
 
   machine.run(bytes, max_steps)
 }
+
+// ## The routines
 
 // Just the responders with the least number stay tagged, after one compare for each bit.
 pub fn find_minimum(edit machine: Machine, field: Field) -> Outcome {
@@ -87,6 +187,8 @@ pub fn add_fields(
   run_to_end(edit machine, program, proof_only(Steps { count: program.size }))
 }
 
+// ## What those proofs use
+
 spec data Steps { count: Int }
 
 // If the plain machine reaches a program's end, the real one ends in the same state.
@@ -113,4 +215,41 @@ proof fn end_is_final(start: meaning.State, program: [Instruction], steps: Int, 
   decreases later - steps
 
   if steps < later { end_is_final(start, program, steps, later - 1) }
+}
+
+proof fn responders_are_stepped(start: meaning.State, rounds: Int) {
+  spec done = min(rounds, start.tagged.size)
+
+  require start.next == 0, 0 <= rounds <= max(start.tagged.size, 1)
+
+  claim start.after(stepping, 2 * rounds) == meaning.State {
+    ..start,
+    tagged: start.tagged[done..],
+    selected: start.selected + meaning.words_in(start.words, start.tagged[..done]),
+    next: if rounds == max(start.tagged.size, 1) { 2 } else { 0 },
+  }
+
+  if rounds > 0 {
+    responders_are_stepped(start, rounds - 1)
+    prove start.after(stepping, 2 * rounds - 1)
+      == start.after(stepping, 2 * rounds - 2).step(:read_next)
+  }
+}
+
+proof fn words_are_kept(start: meaning.State, program: [Instruction], steps: Int) {
+  require is_read_only(program)
+  claim start.after(program, steps).words == start.words
+
+  if steps > 0 { words_are_kept(start, program, steps - 1) }
+}
+
+proof fn first_load_is_in_order(words: [u64?], records: [u64]) {
+  require meaning.is_loaded([], words, records)
+  claim meaning.records_in(words) == records
+
+  prove every slot in 0..words.size + 1 { meaning.empty_before([], slot) == slot }
+  prove every slot, word in words { word == records.get(slot) }
+  prove every end in 0..words.size + 1 {
+    meaning.stored(words, range_list(0, end)) == range_list(0, min(end, records.size))
+  }
 }

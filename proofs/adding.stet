@@ -163,12 +163,6 @@ spec fn is_same_elsewhere(layout: Layout, before: u64, after: u64, place: Int) -
   }
 }
 
-proof fn match_is_by_bits(word: u64, pattern: Pattern) {
-  claim is_match(word, pattern) == every bit in 0..64 {
-    not has_bit(pattern.mask, bit) or has_bit(word, bit) == has_bit(pattern.bits, bit)
-  }
-}
-
 proof fn pattern_gains_a_bit(word: u64, pattern: Pattern, bit: Int, is_set: Bool) {
   spec longer = with_bit(pattern, only(bit), is_set)
 
@@ -236,8 +230,8 @@ proof fn row_is_applied(layout: Layout, word: u64, place: Int, row: Digits) {
     not row.total,
   )
   prove is_same_elsewhere(layout, word, after, place)
-  match_is_by_bits(word, layout.among)
-  match_is_by_bits(after, layout.among)
+  meaning.match_is_by_bits(word, layout.among)
+  meaning.match_is_by_bits(after, layout.among)
 }
 
 // The four rows, in their order, are a full adder.
@@ -323,8 +317,8 @@ proof fn place_is_added(layout: Layout, word: u64, now: u64, place: Int) {
   a = layout.addend.get(word)
   b = layout.total.get(word)
   prove not meaning.is_in(layout.total, layout.carry)
-  match_is_by_bits(word, layout.among)
-  match_is_by_bits(now, layout.among)
+  meaning.match_is_by_bits(word, layout.among)
+  meaning.match_is_by_bits(now, layout.among)
   prove is_match(now, layout.among)
   prove layout.digits(now, place) == Digits {
     carry: carry_into(a, b, place),
