@@ -248,7 +248,6 @@ proof fn first_load_is_in_order(words: [u64?], records: [u64]) {
   claim meaning.records_in(words) == records
 
   prove every slot in 0..words.size + 1 { meaning.empty_before([], slot) == slot }
-  prove every slot, word in words { word == records.get(slot) }
   prove every end in 0..words.size + 1 {
     meaning.stored(words, range_list(0, end)) == range_list(0, min(end, records.size))
   }

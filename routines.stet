@@ -116,7 +116,6 @@ pub fn add(addend: Field, total: Field, carry: Bit, among: Pattern = anything) -
     // Past its last bit, the addend is zero.
     addend_bit = if place < addend.width { u64(1) << (addend.start + place) } else { 0 }
     for done, row in changing_rows {
-      invariant are_rules(program)
       invariant program.size
         == earlier.size + 2 * if place < addend.width { done } else { max(done - 2, 0) }
       invariant every word: u64 {
@@ -147,7 +146,6 @@ fn any_overlap(masks: [u64]) -> Bool {
   for at, mask in masks {
     invariant every bit in 0..64 { uses_of(masks[..at], bit) == Int(has_bit(used, bit)) }
 
-    proof if used & mask != 0 { bit_is_shared(masks, at, used) }
     if used & mask != 0 { return true }
     used |= mask
   }

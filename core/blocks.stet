@@ -55,8 +55,6 @@ pub inline fn count(line: Line) -> Int {
 
   var total = 0
   for lane in 0..lanes {
-    invariant total == count_before(line, lane * 64)
-
     proof lane_is_counted(line, lane, 64)
     total += line[lane].count_ones()
   }
@@ -130,8 +128,8 @@ pub inline fn first_only(line: Line) -> Line {
 // Calls visit with the position of each bit that's set, lowest first.
 pub inline fn each_bit(bits: u64, visit: fn(Int)) {
   var left = bits
-  proof if bits != 0 { lowest_bit_is_first(bits) }
   while left != 0 {
+    // No bit is skipped: what's left is all of them, from the next one up.
     invariant every k in 0..64 {
       has_bit(left, k) == (has_bit(bits, k) and k >= left.trailing_zeros())
     }

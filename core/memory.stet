@@ -112,22 +112,14 @@ pub fn Memory.load(edit self, records: [u64]) {
 
   var loaded: Size = 0
   while loaded < records.size {
-    invariant loaded <= records.size and @size == old @size + loaded
+    // So far it's as if just these records had been loaded.
     invariant meaning.is_loaded(old @contents(), @contents(), records[..loaded])
     decreases records.size - loaded
 
     spec before = @contents()
     @find_open_block()
     proof loads_are_joined(old @contents(), before, @contents(), records[..loaded], [])
-    spec grown = @contents()
     taken = @fill_block(@first_open, records[loaded..])
-    proof loads_are_joined(
-      old @contents(),
-      grown,
-      @contents(),
-      records[..loaded],
-      records[loaded..][..taken],
-    )
     loaded += taken
   }
 }
@@ -146,7 +138,6 @@ fn Memory.find_open_block(edit self) {
   }
 
   if @first_open == @occupied.size {
-    proof blocks.only_no_slots_is_empty(no_slots)
     @occupied.push(no_slots)
     for edit column in @columns { column.push(no_slots) }
     proof block_is_added(old @columns, old @occupied, @columns)
@@ -164,12 +155,10 @@ simd fn Memory.fill_block(edit self, block: Size, records: [u64]) -> Size {
 
   var words: Block = [no_slots; word_bits], filled = no_slots, taken: Size = 0
   for lane in 0..lanes {
-    invariant is_placed(occupied, records, words, filled, taken, lane * 64)
-
     var empty = ~@occupied[block][lane]
     proof lane_is_begun(occupied, records, words, filled, taken, lane)
     while empty != 0 and taken < records.size {
-      invariant is_rest_of_lane(empty, occupied, lane)
+      // Each empty slot before the next one to fill has its record.
       invariant is_placed(
         occupied,
         records,
@@ -248,7 +237,6 @@ pub simd fn Memory.search(edit self, pattern: Pattern) {
 
   @responders.clear()
   for block in reverse 0..@occupied.size {
-    invariant is_descending(@responders)
     invariant every tags in @responders { tags.block >= block and is_occupied(tags, @occupied) }
     invariant slots_of(@responders)
       == matches(words, range_list(block * block_slots, words.size), pattern)
@@ -297,10 +285,7 @@ pub simd fn Memory.split(edit self, pattern: Pattern, edit aside: SetAside, labe
   proof columns_decide(@columns, @occupied, @responders, pattern)
 
   // One responder can't be split, so no column needs reading. Most of a sort's passes end here.
-  if @responders.size == 1 and blocks.count(@responders[0].slots) == 1 {
-    prove @tagged().size == 1
-    return
-  }
+  if @responders.size == 1 and blocks.count(@responders[0].slots) == 1 { return }
 
   start = aside.tags.size
   if not keep_matches(edit @responders, @columns, pattern, edit aside.tags, saves_others: true) {
@@ -330,7 +315,6 @@ pub simd fn Memory.resume(edit self, edit aside: SetAside) -> Int? {
   spec members = aside.tags[group.start..]
   for at, tags in aside.tags[group.start..] {
     invariant is_part_of(@responders, members[..at])
-    invariant every kept in @responders { is_occupied(kept, @occupied) }
     invariant slots_of(@responders)
       == stored(contents_of(@columns, @occupied), slots_of(members[..at]))
 
@@ -374,8 +358,9 @@ inline fn keep_matches(
     invariant kept <= at and responders.size == old responders.size
     invariant every i in kept..responders.size { responders[i] == (old responders)[i] }
     invariant is_part_of(responders[..kept], (old responders)[..at])
-    invariant others.size >= old others.size and others[..old others.size] == old others
     invariant is_part_of(others[old others.size..], (old responders)[..at])
+
+    // The matches so far overwrite the start of the list, so with none it's as it was.
     invariant slots_of(responders[..kept])
       == agreeing(columns, slots_of((old responders)[..at]), pattern, true)
     invariant if saves_others {
@@ -474,15 +459,11 @@ inline fn write_column(edit column: List<Line>, responders: [Tags], is_set: Bool
   claim is_set_to(old column, column, responders, is_set)
 
   if is_set {
-    for at, tags in responders {
-      invariant is_set_to(old column, column, responders[..at], true)
-
+    for tags in responders {
       column[tags.block] = blocks.union(column[tags.block], tags.slots)
     }
   } else {
-    for at, tags in responders {
-      invariant is_set_to(old column, column, responders[..at], false)
-
+    for tags in responders {
       column[tags.block] = blocks.without(column[tags.block], tags.slots)
     }
   }
@@ -604,9 +585,7 @@ simd fn Memory.read_block(self, block: Size, slots: Line, edit out: List<u64>) {
   proved require block < @occupied.size and blocks.is_within(slots, @occupied[block])
   claim never panics
   claim terminates
-  claim out == old out + words_in(contents, slots_in(block, slots)) by {
-    unfold slots_in(block, slots)
-  }
+  claim out == old out + words_in(contents, slots_in(block, slots))
 
   if blocks.count(slots) <= few_responders {
     for lane in 0..lanes {
@@ -646,15 +625,12 @@ simd fn Memory.read_block(self, block: Size, slots: Line, edit out: List<u64>) {
 inline fn Memory.word_at(self, block: Size, lane: Int, row: Int) -> u64 {
   proved require block < @occupied.size and 0 <= lane < lanes and 0 <= row < 64
   claim never panics
-  claim result == bits_in(@columns, block, lane * 64 + row) by {
-    unfold bits_in(@columns, block, lane * 64 + row)
-  }
+  claim result == bits_in(@columns, block, lane * 64 + row)
 
   var word: u64 = 0
   for bit in 0..word_bits {
     invariant word == low_bits_in(@columns, block, lane * 64 + row, bit)
 
-    proof unfold has(@columns[bit][block], lane * 64 + row)
     word |= ((@columns[bit][block][lane] >> row) & 1) << bit
   }
 

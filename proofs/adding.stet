@@ -53,9 +53,7 @@ internal proof fn rules_are_run(
   prove rules[2 * count - 2] is :search(_) and rules[2 * count - 1] is :write(_)
   if rules[2 * count - 2] is :search(wanted) and rules[2 * count - 1] is :write(change) {
     prove state.after(program, 2 * count - 1) == before.step(:search(wanted))
-    prove end == before.step(:search(wanted)).step(:write(change))
     rule_is_run(before.words, wanted, change)
-    prove rules[..2 * count][..2 * count - 2] == rules[..2 * count - 2]
   }
 }
 
@@ -89,18 +87,6 @@ spec fn only(bit: Int) -> u64 {
 
 spec fn uses_of(masks: [u64], bit: Int) -> Int { masks.count(mask => has_bit(mask, bit)) }
 
-proof fn bit_is_shared(masks: [u64], at: Int, used: u64) {
-  spec shared = (used & masks[at]).trailing_zeros()
-
-  require 0 <= at < masks.size, used & masks[at] != 0
-  require every bit in 0..64 { uses_of(masks[..at], bit) == Int(has_bit(used, bit)) }
-
-  claim shared < 64 and uses_of(masks, shared) > 1
-
-  prove has_bit(used, shared) and has_bit(masks[at], shared)
-  prove masks == masks[..at] + [masks[at]] + masks[at + 1..]
-}
-
 proof fn masks_decide_layout(layout: Layout) {
   spec masks = [
     layout.addend.mask(),
@@ -115,7 +101,6 @@ proof fn masks_decide_layout(layout: Layout) {
     == (layout.addend.width <= layout.total.width
       and every bit in 0..64 { uses_of(masks, bit) <= 1 })
 
-  prove masks[2] == only(layout.carry)
   prove every bit in 0..64 {
     uses_of(masks, bit)
       == Int(meaning.is_in(layout.addend, bit))
@@ -177,8 +162,6 @@ proof fn pattern_gains_a_bit(word: u64, pattern: Pattern, bit: Int, is_set: Bool
     has_bit(meaning.overwritten(word, longer), other)
       == if other == bit { is_set } else { has_bit(meaning.overwritten(word, pattern), other) }
   }
-
-  unfold only(bit)
 }
 
 proof fn row_is_applied(layout: Layout, word: u64, place: Int, row: Digits) {
@@ -229,9 +212,7 @@ proof fn row_is_applied(layout: Layout, word: u64, place: Int, row: Digits) {
     total_at,
     not row.total,
   )
-  prove is_same_elsewhere(layout, word, after, place)
   meaning.match_is_by_bits(word, layout.among)
-  meaning.match_is_by_bits(after, layout.among)
 }
 
 // The four rows, in their order, are a full adder.
@@ -292,14 +273,6 @@ proof fn carry_is_cleared(layout: Layout, word: u64) {
   require layout.is_valid()
 
   claim is_partway(layout, word, cleared, 0)
-
-  prove not carry_into(layout.addend.get(word), layout.total.get(word), 0)
-  prove every bit in 0..64 {
-    has_bit(meaning.overwritten(word, Pattern { bits: 0, mask: u64(1) <<% layout.carry }), bit)
-      == (bit != layout.carry and has_bit(word, bit))
-  }
-
-  unfold is_partway(layout, word, cleared, 0)
 }
 
 proof fn place_is_added(layout: Layout, word: u64, now: u64, place: Int) {
@@ -310,7 +283,6 @@ proof fn place_is_added(layout: Layout, word: u64, now: u64, place: Int) {
   claim is_partway(layout, word, after, place + 1)
 
   unfold is_partway(layout, word, now, place)
-  unfold is_partway(layout, word, after, place + 1)
   rows_are_an_adder(layout, now, place)
   if not is_match(word, layout.among) { return }
 
@@ -318,7 +290,6 @@ proof fn place_is_added(layout: Layout, word: u64, now: u64, place: Int) {
   b = layout.total.get(word)
   prove not meaning.is_in(layout.total, layout.carry)
   meaning.match_is_by_bits(word, layout.among)
-  meaning.match_is_by_bits(now, layout.among)
   prove is_match(now, layout.among)
   prove layout.digits(now, place) == Digits {
     carry: carry_into(a, b, place),
@@ -327,8 +298,6 @@ proof fn place_is_added(layout: Layout, word: u64, now: u64, place: Int) {
   }
 
   carry_ripples(a, b, place)
-  prove has_bit(after, layout.carry) == carry_into(a, b, place + 1)
-    and has_bit(after, layout.total.start + place) == has_bit(a +% b, place)
 }
 
 proof fn bits_make_the_sum(a: u64, b: u64, low: u64, width: Int) {
@@ -343,7 +312,6 @@ proof fn bits_make_the_sum(a: u64, b: u64, low: u64, width: Int) {
 
   claim low + (if carry_into(a, b, width) { 1 << width } else { 0 }) == a + b
 
-  prove a >> width == 0 and b >> width == 0 by bits
   prove low == (a +% b) & ~(u64.max_value() <<% width) by bits
 
   sum_has_one_more_bit(a, b, width)
@@ -365,7 +333,6 @@ proof fn sum_is_whole(layout: Layout, word: u64, now: u64) {
 
   claim meaning.is_added(word, now, layout.addend, total, layout.carry, layout.among)
 
-  unfold is_partway(layout, word, now, total.width)
   if not is_match(word, layout.among) { return }
   prove not meaning.is_in(total, layout.carry)
   bits_make_the_sum(layout.addend.get(word), total.get(word), total.get(now), total.width)

@@ -59,8 +59,6 @@ proof fn prefix_grows(words: [u64?], slot: Int, field: Field, depth: Int) {
   one_bit_is_matched(word, field.start + field.width - 1 - depth)
   shift_drops_a_bit(field.get(word), field.width - 1 - depth)
   number_fits(field, word)
-  unfold prefix(words, slot, field, depth)
-  unfold prefix(words, slot, field, depth + 1)
 }
 
 proof fn one_bit_is_matched(word: u64, bit: Int) {
@@ -95,7 +93,6 @@ proof fn prefix_decides(words: [u64?], a: Int, b: Int, field: Field, depth: Int)
     prefix_decides(words, a, b, field, depth + 1)
   } else {
     unfold prefix(words, a, field, depth)
-    unfold prefix(words, b, field, depth)
   }
 }
 

@@ -165,14 +165,8 @@ proof fn order_is_sorted(words: [u64?], slots: [Int], field: Field, depth: Int) 
 
   pattern = bit_pattern(field, depth, false)
   filter_stays_ascending(slots, slot => is_match(word_in(words, slot), pattern))
-  filter_stays_ascending(slots, slot => not is_match(word_in(words, slot), pattern))
   order_is_sorted(words, zeros, field, depth + 1)
   order_is_sorted(words, ones, field, depth + 1)
-  permutation_partition(
-    slots,
-    slot => is_match(word_in(words, slot), pattern),
-    slot => not is_match(word_in(words, slot), pattern),
-  )
   halves_are_joined(
     words,
     field,
@@ -198,9 +192,6 @@ proof fn halves_are_joined(
   }
 
   claim meaning.is_sorted_from(words, low + high, field, low_order + high_order)
-
-  permutation_has_same_items(low_order, low)
-  permutation_has_same_items(high_order, high)
 }
 
 // ## It takes a compare for each prefix

@@ -9,7 +9,6 @@ proof fn lane_is_counted(line: Line, lane: Int, rows: Int) {
   if rows > 0 {
     lane_is_counted(line, lane, rows - 1)
     bit_is_counted(line[lane], rows - 1)
-    unfold has(line, lane * 64 + rows - 1)
   }
 }
 
@@ -123,8 +122,6 @@ proof fn cell_has_crossed(start: Block, block: Block, at: Int, bit: Int) {
 
   prove mixed(bit, at % 64, 1) == bit and mixed(at % 64, bit, 1) == at % 64
 
-  unfold has(block[bit], at)
-  unfold has(start[bit], at)
   unfold cell(start, at / 64, at % 64, bit)
   unfold cell(start, at / 64, bit, at % 64)
 }

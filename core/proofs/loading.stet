@@ -17,7 +17,6 @@ proof fn load_uses_up_empty(before: [u64?], after: [u64?], records: [u64], slot:
   claim word_in(after, slot)
     == (word_in(before, slot) else records.get(meaning.empty_before(before, slot)))
 
-  if slot >= after.size { empty_grows(before, after.size, slot) }
   if slot > 0 { load_uses_up_empty(before, after, records, slot - 1) }
 }
 
@@ -26,7 +25,6 @@ proof fn loads_are_joined(first: [u64?], second: [u64?], third: [u64?], a: [u64]
   claim meaning.is_loaded(first, third, a + b)
 
   load_uses_up_empty(first, second, a, third.size)
-  empty_grows(first, second.size, third.size)
   prove every slot, word in third {
     word == (word_in(first, slot) else (a + b).get(meaning.empty_before(first, slot)))
   } by {
@@ -44,12 +42,7 @@ proof fn block_is_added(before: Columns, occupied: [Line], after: Columns) {
 
   claim meaning.is_loaded(words, grown, [])
 
-  prove every slot, word in grown { word == word_in(words, slot) } by {
-    block = slot / block_slots
-    at = slot % block_slots
-    blocks.no_slots_has_none(at)
-    blocks.same_bits_are_equal(bits_in(before, block, at), bits_in(after, block, at))
-  }
+  prove every slot, word in grown { word == word_in(words, slot) }
 }
 
 // ## Placing records in a block's rows
@@ -100,11 +93,6 @@ proof fn gap_is_passed(
   require 0 <= from <= to, is_placed(occupied, records, rows, filled, taken, from)
   require taken == records.size or every at in from..to { has(occupied, at) }
   claim is_placed(occupied, records, rows, filled, taken, to)
-
-  rank_grows(occupied, from, to)
-  prove every at in from..to { rank(occupied, from) <= rank(occupied, at) } by {
-    rank_grows(occupied, from, at)
-  }
 }
 
 proof fn lane_is_begun(
@@ -121,11 +109,6 @@ proof fn lane_is_begun(
 
   claim is_rest_of_lane(empty, occupied, lane)
   claim is_placed(occupied, records, rows, filled, taken, lane * 64 + empty.trailing_zeros())
-
-  if empty != 0 { blocks.lowest_bit_is_first(empty) }
-  prove every at in lane * 64..lane * 64 + 64 {
-    has(occupied, at) != has_bit(empty, at - lane * 64)
-  }
 
   gap_is_passed(
     occupied,
@@ -175,14 +158,9 @@ proof fn record_is_placed(
   } by {
     set_bit_if(filled_before[lane], row, true)
     unfold has(filled, at)
-    unfold has(filled_before, at)
   }
 
-  prove not has(occupied, here) and rank(occupied, here + 1) == taken + 1
   prove is_placed(occupied, records, rows, filled, taken + 1, here + 1)
-  prove every at in here + 1..lane * 64 + left.trailing_zeros() { has(occupied, at) } by {
-    prove not has_bit(left, at - lane * 64)
-  }
 
   gap_is_passed(
     occupied,
@@ -215,8 +193,6 @@ proof fn placed_are_counted(
   }
 
   blocks.sizes_add_up(after, occupied, filled)
-  unfold size_of(filled)
-  unfold size_of(occupied)
 }
 
 // True if the column has changed just by taking the filled slots' bits from the line.
@@ -242,7 +218,6 @@ proof fn full_blocks_have_no_room(columns: Columns, occupied: [Line], block: Int
 
   if slot > 0 { full_blocks_have_no_room(columns, occupied, block, slot - 1) }
   if slot < start {
-    unfold size_of(occupied[slot / block_slots])
     blocks.full_line_has_all(occupied[slot / block_slots], slot % block_slots, block_slots)
   }
 }
@@ -277,7 +252,6 @@ proof fn block_is_filled(
 
   end = (block + 1) * block_slots
   full_blocks_have_no_room(columns_before, occupied_before, block, end)
-  empty_grows(before, end, after.size)
   prove every slot, word in after {
     word == (word_in(before, slot) else records[..taken].get(meaning.empty_before(before, slot)))
   } by {

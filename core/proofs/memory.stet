@@ -175,7 +175,6 @@ proof fn block_is_searched(
     == slots_in(block, slots) + matches(words, range_list(start + block_slots, words.size), pattern)
 
   line_is_filter(block, slots, block_slots, slot => is_match(word_in(words, slot), pattern))
-  unfold slots_in(block, slots)
   prove range_list(start, words.size)
     == range_list(start, start + block_slots) + range_list(start + block_slots, words.size)
 }
@@ -232,8 +231,6 @@ proof fn block_is_divided(
     slot => is_match(bits_of(columns, slot), pattern) == false,
   )
   unfold slots_in(last.block, last.slots)
-  unfold slots_in(last.block, slots)
-  unfold slots_in(last.block, rest)
 }
 
 // ## Setting aside
@@ -266,8 +263,6 @@ proof fn block_is_resumed(columns: Columns, occupied: [Line], list: [Tags], slot
     block_slots,
     slot => word_in(words, slot) is not none,
   )
-  unfold slots_in(last.block, last.slots)
-  unfold slots_in(last.block, slots)
 }
 
 // ## Reading
@@ -292,7 +287,6 @@ proof fn tagged_are_ascending(list: [Tags]) {
   if list.last() is some(last) {
     tagged_are_ascending(list[..list.size - 1])
     line_is_ascending(last.block, last.slots, block_slots)
-    unfold slots_in(last.block, last.slots)
   }
 }
 
@@ -314,9 +308,6 @@ proof fn first_is_taken(block: Int, line: Line) {
   only = blocks.first_only(line)
   rest = blocks.without(line, only)
   line_is_cut(block, line, only, rest, block_slots)
-  unfold slots_in(block, line)
-  unfold slots_in(block, only)
-  unfold slots_in(block, rest)
 }
 
 proof fn line_is_cut(block: Int, line: Line, only: Line, rest: Line, end: Int) {
@@ -383,7 +374,6 @@ proof fn block_is_stored(columns: Columns, occupied: [Line], block: Int) {
     == stored(words, range_list(0, start)) + slots_in(block, occupied[block])
 
   line_is_filter(block, occupied[block], block_slots, slot => word_in(words, slot) is not none)
-  unfold slots_in(block, occupied[block])
   prove range_list(0, start + block_slots)
     == range_list(0, start) + range_list(start, start + block_slots)
 }
@@ -413,7 +403,6 @@ proof fn tagged_are_listed(list: [Tags], slot: Int) {
   if list.last() is some(last) {
     tagged_are_listed(list[..list.size - 1], slot)
     slot_is_listed(last.block, last.slots, block_slots, slot)
-    unfold slots_in(last.block, last.slots)
   }
 }
 
