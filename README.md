@@ -77,9 +77,34 @@ Words are stored as 64 bit columns. A pass reads only the columns in its mask, 5
 | Sort by all 64 bits, in 46 million passes | 0.8 s |
 
 ## What's proved
-- Decoding any bytes ends without a panic. If it accepts them, they're exactly the encoding of the instructions that it returns, and no jump leaves the program. That it accepts every valid program is only tested.
-- A run that fails with `InvalidProgram` leaves the machine as it was.
-- A value that's packed into a field is read back from it, and sets no bit outside the field's mask.
+meaning.stet describes a plain machine, which keeps a list of words and follows the table of instructions above. The real one, with its bit columns, is proved against it for every memory and every program. proved.stet has the rules that span several calls, and `stet prove --list-claims` lists them all.
+
+**The machine**
+- A search tags just the stored words that match. No instruction ever leaves an empty slot tagged, whatever its mask.
+- A write sets the masked bits of tagged words, and changes no other bit, word or tag.
+- Stepping with `[:read_next, :jump_if_any(-1)]` selects each responder exactly once, in storage order.
+- A run leaves the words and tags that the plain machine does, with the same selected records and pass counts. It fails with `OutOfSteps` just when that hasn't ended after `max_steps`.
+- `load` puts each record in the first empty slot, untagged, and overwrites no word. A program that neither writes nor erases changes no word. `records()`, `record_count()` and `responder_count()` report what's there.
+- `load` always ends without a panic, and so does a run with `max_steps`, whatever its bytes. A run with no limit may loop forever, and can only panic after 2^63 instructions.
+
+**Bytes**
+- Decoding any bytes ends without a panic. It accepts the encoding of every program whose jumps stay inside it, and returns that program. It accepts nothing else.
+- A run fails with `InvalidProgram` just when decoding does, and then leaves the machine as it was.
+
+**Routines and fields**
+- `minimum` and `maximum` leave tagged just the responders with the least or greatest number.
+- `sort` selects each responder once, in ascending order, with ties in storage order.
+- `add` leaves the whole sum in the total and the carry bit of every word that matches, and changes no other bit. It accepts every layout in which no bit is shared and the addend is no wider than the total, and no other.
+- Each routine takes exactly the passes that its row above gives.
+- `get` returns just a field's bits. A value that's packed into a field is read back from it, and sets no bit outside it.
+
+**Where the proofs stop**
+- The routines' claims are about a routine that's run as a whole program, on any words and tags, and about runs that return. The plain machine is proved to reach each routine's end. That a real run with no limit then stops is only tested, and so are programs that join routines with other instructions.
+- They assume the claims of Stet's own libraries, and that memory doesn't run out.
 
 ## What's only tested
-What the instructions do isn't proved. That includes the rules that a write changes only the masked bits of tagged words, that stepping visits each responder once in storage order, and that empty slots never match. Each has its own tests, and generated programs are compared with a plain model (tests/model.tests) on their records, responders and pass counts. The routines are compared with ordinary arithmetic and sorting, also on a million words. Indexes into the columns are checked at run time.
+- That the opcodes and operands are the bytes in the table above, the offset and problem in an `InvalidProgram`, which `InvalidLayout` an addition fails with, and the errors' messages.
+- That meaning.stet says what the table of instructions does, beyond the rules above. Generated programs are compared with a second model, tests/model.tests, which shares no code with it. The routines are also compared with ordinary arithmetic and sorting, up to a million words.
+- The demo. Speed is only measured.
+
+Checked at run time: that a `Field` is inside the word, that a value fits its field, that `carry` is from 0 to 63, and that `record_count()` fits a Size. The build also keeps some checks on indexes and counts, though they're proved never to fail.

@@ -1,5 +1,5 @@
 // What the machine does, said plainly, for claims to compare the bit columns with. None of this is
-// compiled, and none of it calls the code that it judges.
+// compiled. The only code that it calls is Field.get, which has a claim of its own.
 //
 // A memory is a list of words, with none in each empty slot. A set of responders is a list of the
 // slots' numbers.
