@@ -95,7 +95,7 @@ meaning.stet describes a plain machine, which keeps a list of words and follows 
 - `minimum` and `maximum` leave tagged just the responders with the least or greatest number.
 - `sort` selects each responder once, in ascending order, with ties in storage order.
 - `add` leaves the whole sum in the total and the carry bit of every word that matches, and changes no other bit. It accepts every layout in which no bit is shared and the addend is no wider than the total, and no other.
-- Each routine takes exactly the passes that its row above gives.
+- Each routine takes exactly the passes that its row above gives, except that a sort with no responders takes a compare for each bit.
 - `get` returns just a field's bits. A value that's packed into a field is read back from it, and sets no bit outside it.
 
 **Where the proofs stop**
