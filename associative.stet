@@ -37,7 +37,16 @@ OutOfSteps is Shown {
 pub fn encode(program: [Instruction]) -> List<u8> { instructions.encode(program) }
 
 // Returns the instructions in a program's bytes. It refuses just what Machine.run does.
-pub fn decode(bytes: [u8]) -> List<Instruction> fails InvalidProgram { instructions.decode(bytes) }
+pub fn decode(bytes: [u8]) -> List<Instruction> fails InvalidProgram {
+  claim never panics
+  claim terminates
+  claim succeeds == (instructions.decode(bytes) returns _)
+  claim if succeeds {
+    encode(result) == bytes and instructions.jumps_stay_inside(result)
+  }
+
+  instructions.decode(bytes)
+}
 
 // Words and their tags last from one run to the next.
 pub type Machine { memory: Memory }
