@@ -85,7 +85,7 @@ meaning.stet describes a plain machine, which keeps a list of words and follows 
 - Stepping with `[:read_next, :jump_if_any(-1)]` selects each responder exactly once, in storage order.
 - A run leaves the words and tags that the plain machine does, with the same selected records and pass counts. It fails with `OutOfSteps` just when that hasn't ended after `max_steps`.
 - `load` puts each record in the first empty slot, untagged, and overwrites no word. A program that neither writes nor erases changes no word. `records()`, `record_count()` and `responder_count()` report what's there.
-- `load` always ends without a panic, and so does a run with `max_steps`, whatever its bytes. A run with no limit may loop forever, and can only panic after 2^63 instructions.
+- `load` always ends without a panic, and so does a run with `max_steps`, whatever its bytes. A run with no limit stops when the plain machine does, and can only panic if that's still going after 2^63 instructions.
 
 **Bytes**
 - Decoding any bytes ends without a panic. It accepts the encoding of every program whose jumps stay inside it, and returns that program. It accepts nothing else.
@@ -99,7 +99,7 @@ meaning.stet describes a plain machine, which keeps a list of words and follows 
 - `get` returns just a field's bits. A value that's packed into a field is read back from it, and sets no bit outside it.
 
 **Where the proofs stop**
-- The routines' claims are about a routine that's run as a whole program, on any words and tags, and about runs that return. The plain machine is proved to reach each routine's end. That a real run with no limit then stops is only tested, and so are programs that join routines with other instructions.
+- The routines' claims are about a routine that's run as a whole program, on any words and tags. Programs that join routines with other instructions are only tested.
 - They assume the claims of Stet's own libraries, and that memory doesn't run out.
 
 ## What's only tested

@@ -116,6 +116,15 @@ pub fn Machine.run(edit self, program: [u8], max_steps: Size? = none) -> Outcome
     fails InvalidProgram | OutOfSteps {
   spec start = (old self).plain()
   claim never panics except [step_count_is_full]
+  claim terminates
+
+  // It only panics with no limit, and if the plain machine is still going after 2^63 - 1 steps.
+  claim before step_count_is_full() {
+    max_steps is none
+      and instructions.decode(program) returns code
+      and start.after(code, Int.max_value()).next != code.size
+  }
+
   claim fails InvalidProgram(_) == (instructions.decode(program) fails _)
   claim if fails InvalidProgram(_) { identical(self, old self) }
 
