@@ -1,6 +1,9 @@
 # Notes
 
 ## Open questions about the spec
+These need the owner's decision.
+- **Should `sort` leave alone the groups that the program set aside before it?** Today it resumes them, with no warning, so `split`, `add`, `search`, `sort` adds twice, and `split`, `sort`, `erase`, `resume` erases from the last group only. The alternative is a new instruction that marks where a routine's own groups begin. That changes `sort`'s bytes, and programs that split and then sort to order by two keys would need a `resume` of their own.
+
 SPEC.md is a brief, so these were decided here.
 - **How wide is a word?** 64 bits, and a record is one word.
 - **Is a million words a limit?** No. It's the size that the machine is timed at, and memory grows as records are loaded.
@@ -20,6 +23,6 @@ SPEC.md is a brief, so these were decided here.
 - A write doesn't change which words are tagged, even if they no longer match.
 - A pass counts even if the memory is empty or nothing responds.
 - Groups that `split` set aside are dropped when the run ends. A word that's erased while it's set aside isn't tagged by `resume`.
-- `sort` resumes until no group is left, including any that the program had set aside before it. It moves no word, and leaves the greatest ones tagged. With no responders, it still takes a compare for each bit.
+- `sort` moves no word, and leaves the greatest ones tagged. With no responders, it still takes a compare for each bit.
 - `add` changes the tags, so search again after it.
 - Erasing frees slots for later records, but memory never shrinks.

@@ -121,3 +121,64 @@ test "a layout that would give wrong sums is refused" {
   expect add(low, high, 8, Pattern { bits: 0, mask: each(0x001, 0x010, 0x100) }) fails :overlap
   expect add(Field { start: 9, width: 5 }, high, 8) fails :addend_too_wide
 }
+
+// The routines' claims are about one that's a whole program, so this compares with those runs.
+test "routines that are joined do what they do in separate runs" (seed: u64) {
+  var rng = random.new(seed), joined = Machine.new(), separate = Machine.new()
+  records = random_words(rng.below(700), rng.next())
+  joined.load(records)
+  separate.load(records)
+
+  var program = List<Instruction>(), expected = Outcome {}
+  for _ in 0..8 {
+    key = Field { start: rng.below(8), width: 1 + rng.below(8) }
+    pieces: List<List<Instruction>> = [
+      [:search(anything)],
+      [:search(odd)],
+      [:read_next, :jump_if_any(-1)],
+      [:write(key.holding(1))],
+      [:erase],
+      minimum(key),
+      maximum(key),
+      sort(key),
+      sort(key),
+      add(Field { start: 16, width: key.width }, key, 24),
+    ]
+
+    piece = pieces[rng.below(pieces.size)]
+    program += piece
+    outcome = separate.run(encode(piece))
+    expected.selected += outcome.selected
+    expected.passes.compares += outcome.passes.compares
+    expected.passes.writes += outcome.passes.writes
+  }
+
+  expect joined.run(encode(program + [:read_all])) == Outcome {
+    ..expected,
+    selected: expected.selected + separate.run(encode([:read_all])).selected,
+  }
+
+  expect joined.records() == separate.records()
+}
+
+// NOTES.md asks the owner whether the next two should stay as they are.
+test "after a split, a sort takes every group before the instructions that follow it run" {
+  var machine = Machine.new()
+  machine.load([0x31, 0x40, 0x11, 0x20])
+  key = Field { start: 4, width: 4 }
+  program = [:search(anything), :split(odd)] + sort(key) + [:erase, :resume]
+  expect machine.run(encode(program)).selected == [0x11, 0x31, 0x20, 0x40]
+
+  // Only the last group loses its greatest word.
+  expect machine.records() == [0x31, 0x11, 0x20]
+}
+
+test "a sort repeats what lies between it and a split whose group is still set aside" {
+  var machine = Machine.new()
+  machine.load([0x11, 0x12])
+  total = Field { start: 4, width: 4 }
+  addition = add(Field { start: 0, width: 2 }, total, 8)
+  program = [:search(anything), :split(odd)] + addition + [:search(anything)] + sort(total)
+  expect machine.run(encode(program)).selected == [0x21, 0x32, 0x31, 0x52]
+  expect machine.records() == [0x31, 0x52]
+}
