@@ -2,6 +2,7 @@
 
 ## Open questions about the spec
 These need the owner's decision.
+- **Should a run be able to limit its memory?** Today `max_steps` counts only instructions. On a million words, the 23 bytes of `[:search(anything), :read_all, :jump_if_any(-1)]` take 3 GB in 800 steps, and end the caller long before the 2 million that honest stepping needs. Callers can use `tasks.isolated`, at the cost of copying the machine. The alternative is a second limit on `run`, for the records that are selected or set aside, with a new failure for callers to handle.
 - **Should `sort` leave alone the groups that the program set aside before it?** Today it resumes them, with no warning, so `split`, `add`, `search`, `sort` adds twice, and `split`, `sort`, `erase`, `resume` erases from the last group only. The alternative is a new instruction that marks where a routine's own groups begin. That changes `sort`'s bytes, and programs that split and then sort to order by two keys would need a `resume` of their own.
 
 SPEC.md is a brief, so these were decided here.

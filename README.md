@@ -28,10 +28,12 @@ demo/main.stet scores a race by adding, erasing, stepping, finding a minimum and
 |-|-|
 | `machine.load(records)` | Puts each record in the first empty slot, untagged. Memory grows as needed. |
 | `machine.run(bytes)` | Runs a program to its end, and returns `selected` and `passes`. Bytes that aren't a program fail with `InvalidProgram`. Words and tags last from one run to the next. |
-| `machine.run(bytes, max_steps: n)` | For a program that might loop forever. After n instructions it fails with `OutOfSteps`, which holds the outcome so far. Nothing is undone. |
+| `machine.run(bytes, max_steps: n)` | For a program that might loop forever. After n instructions it fails with `OutOfSteps`, which holds the outcome so far. Nothing is undone. It doesn't limit memory, as explained below. |
 | `records()`, `record_count()`, `responder_count()` | Look at the machine without running a pass. |
 | `encode(instructions)`, `decode(bytes)` | Convert between instructions and their bytes. |
 | `Field { start, width }` | Names some bits of a word as an unsigned number, with `pack(value)`, `get(word)` and the pattern `holding(value)`. A field outside the word, or a value too large for it, panics. |
+
+**A loop can use up the caller's memory before it reaches `max_steps`.** On a million responders, each `read_all` keeps another 8 MB, and each `split` up to 150 KB until it's resumed. Running out ends the calling program. So if you don't trust the bytes, also run them on a copy of the machine, inside `tasks.isolated` with a `memory` limit (`stet doc TASKS.limits`).
 
 ## Instructions
 An instruction is its opcode byte and then its operand. A *pattern* is 8 bytes of bits and then 8 of mask, and bits outside the mask are ignored. A *distance* is a signed 4-byte count of instructions from the jump itself, and may reach just past the last one, which ends the run. Numbers are little-endian. Empty slots never match.
@@ -87,7 +89,7 @@ meaning.stet describes a plain machine, which keeps a list of words and follows 
 - Stepping with `[:read_next, :jump_if_any(-1)]` selects each responder exactly once, in storage order.
 - A run leaves the words and tags that the plain machine does, with the same selected records and pass counts. It fails with `OutOfSteps` just when that hasn't ended after `max_steps`.
 - `load` puts each record in the first empty slot, untagged, and overwrites no word. A program that neither writes nor erases changes no word. `records()`, `record_count()` and `responder_count()` report what's there.
-- `load` always ends without a panic, and so does a run with `max_steps`, whatever its bytes. A run with no limit stops when the plain machine does, and can only panic if that's still going after 2^63 instructions.
+- `load` always ends without a panic, and so does a run with `max_steps`, whatever its bytes, as long as memory lasts. A run with no limit stops when the plain machine does, and can only panic if that's still going after 2^63 instructions.
 
 **Bytes**
 - Decoding any bytes ends without a panic. It accepts the encoding of every program whose jumps stay inside it, and returns that program. It accepts nothing else.

@@ -111,7 +111,8 @@ pub fn Machine.responder_count(self) -> Int {
 }
 
 // Runs a program until it passes its last instruction. A program can loop forever, so if you don't
-// trust it, set max_steps to the most instructions that it may run.
+// trust it, set max_steps to the most instructions that it may run. That doesn't limit memory,
+// which a loop of `read_all` or `split` can use up, so limit that with `tasks.isolated`.
 pub fn Machine.run(edit self, program: [u8], max_steps: Size? = none) -> Outcome
     fails InvalidProgram | OutOfSteps {
   spec start = (old self).plain()

@@ -110,7 +110,8 @@ pub proof fn program_reads_back(program: [Instruction]) {
   claim associative.decode(encode(program)) == program
 }
 
-// With a limit on its steps, no bytes can crash a run or keep it going.
+// With a limit on its steps, no bytes can make a run panic or keep it going. It can still run out
+// of memory.
 pub fn run_untrusted(edit machine: Machine, bytes: [u8], max_steps: Size) -> Outcome {
   claim never panics
   claim terminates
