@@ -29,7 +29,7 @@ demo/main.stet scores a race by adding, erasing, stepping, finding a minimum and
 | `machine.load(records)` | Puts each record in the first empty slot, untagged. Memory grows as needed. |
 | `machine.run(bytes)` | Runs a program to its end, and returns `selected` and `passes`. Bytes that aren't a program fail with `InvalidProgram`. Words and tags last from one run to the next. |
 | `machine.run(bytes, max_steps: n)` | For a program that might loop forever. After n instructions it fails with `OutOfSteps`, which holds the outcome so far. Nothing is undone. It doesn't limit memory, as explained below. |
-| `records()`, `record_count()`, `responder_count()` | Look at the machine without running a pass. |
+| `records()`, `record_count()`, `responder_count()` | Look at the machine without running a pass. `responder_count()` counts afresh each time, so to step from your own loop, run `read_next` until it selects nothing. |
 | `encode(instructions)`, `decode(bytes)` | Convert between instructions and their bytes. |
 | `Field { start, width }` | Names some bits of a word as an unsigned number, with `pack(value)`, `get(word)` and the pattern `holding(value)`. A field outside the word, or a value too large for it, panics. |
 
@@ -63,7 +63,7 @@ These return lists of the instructions above, to join with your own.
 |-|-|-|
 | `minimum(field)`, `maximum(field)` | Leaves tagged the responders with the least or greatest number, including ties. | A compare for each bit |
 | `sort(field)` | Selects the responders in ascending order, with ties in storage order. | A compare for each distinct prefix of the numbers, short of the whole field |
-| `add(addend, total, carry, among)` | Adds one field to another in every word that matches `among`, or in all of them. Bit `carry` is left set just where the sum overflowed. It fails if any of the four share a bit, or the addend is wider than the total. | For two fields of w bits, 4w + 1 compares and as many writes |
+| `add(addend, total, carry, among)` | Adds one field to another in every word that matches `among`, or in all of them. In those words, bit `carry` is left set just where the sum overflowed, and in the others it keeps its value. It fails if any of the four share a bit, or the addend is wider than the total. | For two fields of w bits, 4w + 1 compares and as many writes |
 
 **Don't run `sort` while a group of your own is set aside.** It ends with a `resume`, which can't tell your groups from its own, and so goes back to just after your `split`. The instructions from there to the sort run again for each group, so an `add` among them adds twice, and those after the sort run only for the last group. Sort in a run of its own, since tags last between runs and groups don't.
 
