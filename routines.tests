@@ -161,24 +161,42 @@ test "routines that are joined do what they do in separate runs" (seed: u64) {
   expect joined.records() == separate.records()
 }
 
-// NOTES.md asks the owner whether the next two should stay as they are.
-test "after a split, a sort takes every group before the instructions that follow it run" {
-  var machine = Machine.new()
-  machine.load([0x31, 0x40, 0x11, 0x20])
-  key = Field { start: 4, width: 4 }
-  program = [:search(anything), :split(odd)] + sort(key) + [:erase, :resume]
-  expect machine.run(encode(program)).selected == [0x11, 0x31, 0x20, 0x40]
+const high_digit = Field { start: 4, width: 4 }
+const split_by_parity: List<Instruction> = [:search(anything), :split(odd)]
 
-  // Only the last group loses its greatest word.
-  expect machine.records() == [0x31, 0x11, 0x20]
+fn holding(records: [u64]) -> Machine {
+  var machine = Machine.new()
+  machine.load(records)
+  machine
 }
 
-test "a sort repeats what lies between it and a split whose group is still set aside" {
-  var machine = Machine.new()
-  machine.load([0x11, 0x12])
-  total = Field { start: 4, width: 4 }
-  addition = add(Field { start: 0, width: 2 }, total, 8)
-  program = [:search(anything), :split(odd)] + addition + [:search(anything)] + sort(total)
-  expect machine.run(encode(program)).selected == [0x21, 0x32, 0x31, 0x52]
-  expect machine.records() == [0x31, 0x52]
+test "a sort doesn't repeat what lies between it and an earlier split" {
+  var machine = holding([0x11, 0x12])
+  addition = add(Field { start: 0, width: 2 }, high_digit, 8)
+  program = split_by_parity + addition + [:search(anything)] + sort(high_digit)
+  expect machine.run(encode(program))
+    == Outcome { selected: [0x21, 0x32], passes: Passes { compares: 20, writes: 13 } }
+  expect machine.records() == [0x21, 0x32]
+}
+
+test "a loop can sort each group, and erase its greatest" {
+  var machine = holding([0x31, 0x40, 0x11, 0x20])
+  expect machine.run(encode(split_by_parity + sort(high_digit) + [:erase, :resume]))
+    == Outcome { selected: [0x11, 0x31, 0x20, 0x40], passes: Passes { compares: 13, writes: 2 } }
+  expect machine.records() == [0x11, 0x20]
+}
+
+test "a sort selects just the responders that it starts with" {
+  var machine = holding([0x31, 0x40, 0x11, 0x20])
+  expect machine.run(encode(split_by_parity + sort(high_digit)))
+    == Outcome { selected: [0x11, 0x31], passes: Passes { compares: 7 } }
+  expect machine.run(encode([:read_all])).selected == [0x31]
+}
+
+test "a saved sort that ends with a plain resume still takes every group" {
+  var machine = holding([0x31, 0x40, 0x11, 0x20])
+  splits =
+    [0x80, 0x40, 0x20, 0x10].map(bit => Instruction.split(Pattern { bits: 0, mask: u64(bit) }))
+  expect machine.run(encode(split_by_parity + splits + [:read_all, :resume]))
+    == Outcome { selected: [0x11, 0x31, 0x20, 0x40], passes: Passes { compares: 13 } }
 }
