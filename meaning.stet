@@ -185,6 +185,46 @@ pub spec fn State.after(self, program: [Instruction], steps: Int) -> State {
   if program.get(state.next) is some(instruction) { state.step(instruction) } else { state }
 }
 
+// ## A routine among other instructions
+
+// True if these instructions stand in the program from this position on.
+pub spec fn stands_at(program: [Instruction], start: Int, routine: [Instruction]) -> Bool {
+  0 <= start <= program.size - routine.size
+    and every at, instruction in routine { program[start + at] == instruction }
+}
+
+// The start of a new run, on the same words and tags.
+pub spec fn State.afresh(self) -> State { State { words: @words, tagged: @tagged } }
+
+// This state, with all that a separate run did added to it, as if that run's program stood next.
+pub spec fn State.followed_by(self, run: State) -> State {
+  State {
+    words: run.words,
+    tagged: run.tagged,
+    stack: @stack + run.stack.map(group => Waiting { ..group, label: @next + group.label }),
+    next: @next + run.next,
+    selected: @selected + run.selected,
+    compares: @compares + run.compares,
+    writes: @writes + run.writes,
+  }
+}
+
+// If the routine stands next, then until its end the program does just what the routine would in a
+// run of its own. It stays inside the routine, and ends it with the groups that it had before.
+pub spec fn State.runs_as_if_alone(
+  self,
+  program: [Instruction],
+  routine: [Instruction],
+  steps: Int,
+) -> Bool {
+  if not stands_at(program, @next, routine) { return true }
+  if steps > 0 and @afresh().after(routine, steps - 1).next == routine.size { return true }
+  alone = @afresh().after(routine, steps)
+  @after(program, steps) == @followed_by(alone)
+    and 0 <= alone.next <= routine.size
+    and (alone.next < routine.size or alone.stack == [])
+}
+
 // ## What the routines work out
 
 pub spec fn number_in(words: [u64?], slot: Int, field: Field) -> u64 {
@@ -295,7 +335,5 @@ pub spec fn passes_to_add(addend: Field, total: Field) -> Int {
 
 // True if the routine's instructions are the next ones to run, and no responder's slot is empty.
 pub spec fn State.is_at(self, program: [Instruction], routine: [Instruction]) -> Bool {
-  0 <= @next <= program.size - routine.size
-    and (every at, instruction in routine { program[@next + at] == instruction })
-    and every slot in @tagged { word_in(@words, slot) is not none }
+  stands_at(program, @next, routine) and every slot in @tagged { word_in(@words, slot) is not none }
 }

@@ -188,6 +188,37 @@ pub fn add_fields(
   run_to_end(edit machine, program, proof_only(Steps { count: program.size }))
 }
 
+// Those claims are about a routine that's a whole program. These say that it does the same, step
+// for step, wherever it stands in any program, and however many steps that took to reach it.
+pub proof fn routines_are_the_same_anywhere(
+  machine: Machine,
+  program: [Instruction],
+  steps_before: Int,
+  field: Field,
+  steps: Int,
+) {
+  spec reached = machine.plain().after(program, steps_before)
+  claim reached.runs_as_if_alone(program, routines.minimum(field), steps)
+  claim reached.runs_as_if_alone(program, routines.maximum(field), steps)
+  claim reached.runs_as_if_alone(program, routines.sort(field), steps)
+}
+
+pub proof fn addition_is_the_same_anywhere(
+  machine: Machine,
+  program: [Instruction],
+  steps_before: Int,
+  addend: Field,
+  total: Field,
+  carry: routines.Bit,
+  among: Pattern,
+  steps: Int,
+) {
+  spec reached = machine.plain().after(program, steps_before)
+  claim if routines.add(addend, total, carry, among) returns addition {
+    reached.runs_as_if_alone(program, addition, steps)
+  }
+}
+
 // ## What those proofs use
 
 spec data Steps { count: Int }

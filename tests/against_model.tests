@@ -1,12 +1,17 @@
-import associative { Instruction, Machine, OutOfSteps, Pattern, encode }
+import associative { Field, Instruction, Machine, OutOfSteps, Pattern, anything, encode }
 import random
+import associative/routines
 import ./helpers { random_words, with_jumps_inside }
 import ./model { Model }
 
-const max_steps = 30
-
-fn expect_same_run(edit machine: Machine, edit model: Model, program: [Instruction]) {
-  (expected, has_ended) = model.run(program, max_steps)
+fn expect_same_run(
+  edit machine: Machine,
+  edit model: Model,
+  program: [Instruction],
+  max_steps: Size = 30,
+  routine_ends: Map<Int, Int> = Map(),
+) {
+  (expected, has_ended) = model.run(program, max_steps, routine_ends)
   if has_ended {
     expect machine.run(encode(program), max_steps) == expected
   } else {
@@ -99,5 +104,43 @@ test "so do programs on words that are nearly alike" (seed: u64) {
     })
 
     expect_same_run(edit machine, edit model, with_jumps_inside(program))
+  }
+}
+
+fn random_routine(edit rng: random.Rng) -> List<Instruction> {
+  key = Field { start: rng.below(4), width: 1 + rng.below(3) }
+  match rng.below(6) {
+    0 => routines.minimum(key)
+    1 => routines.maximum(key)
+    2 => routines.add(Field { start: 8, width: 1 }, key, 9)
+    else => routines.sort(key)
+  }
+}
+
+// Jumps go anywhere, so a routine may be in a loop, or be reached with groups that were set aside
+// before it or after it, or be entered in the middle.
+test "a routine does what it does by itself, among any other instructions" (seed: u64) {
+  var rng = random.new(seed)
+  for _ in 0..40 {
+    records = random_words(rng.below(12), rng.next())
+    var machine = Machine.new(), model = Model.new()
+    machine.load(records)
+    model.load(records)
+
+    var program: List<Instruction> = [:search(anything)], routine_ends = Map<Int, Int>()
+    for _ in 0..10 {
+      pattern = Pattern { bits: rng.next(), mask: u64(1) << rng.below(8) }
+      match rng.below(4) {
+        0 => {
+          start = program.size
+          program += random_routine(edit rng)
+          routine_ends[start] = program.size
+        }
+        1 => program.push(:split(pattern))
+        else => program.push(random_instruction(edit rng, pattern))
+      }
+    }
+
+    expect_same_run(edit machine, edit model, with_jumps_inside(program), 200, routine_ends)
   }
 }

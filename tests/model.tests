@@ -31,11 +31,28 @@ fn Model.narrow(edit self, pattern: Pattern) {
   for edit slot in @slots { slot.is_tagged = slot.is_tagged and matches(slot, pattern) }
 }
 
-// Returns the outcome so far, and whether the program ended.
-pub fn Model.run(edit self, program: [Instruction], max_steps: Int) -> (Outcome, Bool) {
+// Returns the outcome so far, and whether the program ended. `routines` has the end of each routine
+// in the program, by its start. A routine runs with no groups but its own, as it would by itself.
+pub fn Model.run(
+  edit self,
+  program: [Instruction],
+  max_steps: Int,
+  routines: Map<Int, Int>,
+) -> (Outcome, Bool) {
   var outcome = Outcome {}, next = 0, groups = List<(List<Bool>, Int)>()
+  var routine_end: Int? = none, hidden = List<(List<Bool>, Int)>()
   for _ in 0..max_steps {
     if next == program.size { break }
+    if next == routine_end {
+      groups = replace(edit hidden, [])
+      routine_end = none
+    }
+
+    if routines.get(next) is some(end) {
+      hidden = replace(edit groups, [])
+      routine_end = end
+    }
+
     at = next
     next += 1
     first = @slots.find_where(slot => slot.is_tagged)
