@@ -36,7 +36,7 @@ demo/main.stet scores a race by adding, erasing, stepping, finding a minimum and
 **A loop can use up the caller's memory before it reaches `max_steps`.** On a million responders, each `read_all` keeps another 8 MB, and each `split` up to 150 KB until it's resumed. Running out ends the calling program. So if you don't trust the bytes, also run them on a copy of the machine, inside `tasks.isolated` with a `memory` limit (`stet doc TASKS.limits`).
 
 ## Instructions
-An instruction is its opcode byte and then its operand. A *pattern* is 8 bytes of bits and then 8 of mask, and bits outside the mask are ignored. A *distance* is a signed 4-byte count of instructions from the jump itself, and may reach just past the last one, which ends the run. Numbers are little-endian. Empty slots never match.
+An instruction is its opcode byte and then its operand. A *pattern* is 8 bytes of bits and then 8 of mask, and bits outside the mask are ignored. A *distance* is a signed 4-byte count of instructions from the jump itself, and may reach just past the last one, which ends the run. A *count* is 4 bytes, unsigned. Numbers are little-endian. Empty slots never match.
 
 | Opcode | Instruction | Pass | What it does |
 |-|-|-|-|
@@ -53,6 +53,7 @@ An instruction is its opcode byte and then its operand. A *pattern* is 8 bytes o
 | 31 | `jump_if_any(distance)` | | Jumps if there's a responder. |
 | 32 | `jump_if_none(distance)` | | Jumps if there's none. |
 | 33 | `resume` | | Makes the group that was set aside last the responders, and goes back to just after its `split`. With no group left, it does nothing. |
+| 34 | `resume_within(count)` | | As `resume`, but only if that group's `split` is among the `count` instructions just before this one. Otherwise it does nothing, and the group stays set aside. |
 
 Opcodes are in hex. `[:read_next, :jump_if_any(-1)]` steps through the responders.
 

@@ -215,9 +215,19 @@ fn Machine.execute(
     :jump_if_any(distance) => if @memory.has_responders() { return at + distance }
     :jump_if_none(distance) => if not @memory.has_responders() { return at + distance }
     :resume => if @memory.resume(edit aside) is some(after_split) { return after_split }
+    :resume_within(count) => {
+      if is_split_within(aside, count, at) and @memory.resume(edit aside) is some(after_split) {
+        return after_split
+      }
+    }
   }
 
   at + 1
+}
+
+// True if the last group was set aside by one of the `count` instructions before this position.
+fn is_split_within(aside: SetAside, count: u32, at: Size) -> Bool {
+  aside.last_label() is some(after_split) and at - count < after_split <= at
 }
 
 fn Passes.count(edit self, instruction: Instruction) {
@@ -225,6 +235,6 @@ fn Passes.count(edit self, instruction: Instruction) {
     :search(_) | :narrow(_) | :prefer(_) | :split(_) => @compares += 1
     :write(_) | :erase => @writes += 1
     :keep_first | :read_next | :read_all => {}
-    :jump(_) | :jump_if_any(_) | :jump_if_none(_) | :resume => {}
+    :jump(_) | :jump_if_any(_) | :jump_if_none(_) | :resume | :resume_within(_) => {}
   }
 }

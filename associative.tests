@@ -85,6 +85,29 @@ test "resume goes back to the split, with the responders that it set aside" {
   expect outcome == Outcome { selected: [3, 5, 2, 4], passes: Passes { compares: 2 } }
 }
 
+test "resume_within takes a group only if its split is near enough, and else leaves it waiting" {
+  var machine = holding([1, 2])
+  count = u32(each(0, 1, 2, 3, 0xffff_ffff))
+  program: List<Instruction> = [:search(anything), :split(odd), :read_all, :resume_within(count)]
+  outcome = machine.run(encode(program + [:read_all, :resume]))
+  expected: List<u64> = if count >= 2 { [1, 2, 2] } else { [1, 1, 2, 2] }
+  expect outcome == Outcome { selected: expected, passes: Passes { compares: 2 } }
+}
+
+test "resume_within leaves a group whose split comes after it" {
+  var machine = holding([1, 2])
+  program = encode([
+    :search(anything),
+    :jump(3),
+    :resume_within(99),
+    :jump(3),
+    :split(odd),
+    :jump(-3),
+    :read_all,
+  ])
+  expect machine.run(program, max_steps: 99).selected == [1]
+}
+
 test "a split sets nothing aside if all of the responders match, or none do" {
   records: List<u64> = each([1, 3], [2, 4])
   var machine = holding(records)

@@ -3,6 +3,7 @@
 //
 //   pattern   8 bytes of bits, and then 8 bytes of mask
 //   distance  4 bytes, signed. It counts instructions, from the jump itself
+//   count     4 bytes, unsigned
 //
 // Jumps are relative, so two programs can be joined by joining their bytes.
 
@@ -28,6 +29,8 @@ pub type Instruction =
   // Makes the group that was set aside last the responders, and goes back to just after its split.
   // It does nothing if there's none. Groups are dropped when the run ends.
   | resume
+  // The same, but only if that group's split is among this many instructions just before this one.
+  | resume_within(u32)
 
 pub type Problem = unknown_opcode | truncated | jump_out_of_range
 
@@ -59,10 +62,11 @@ fn bytes_of(instruction: Instruction) -> List<u8> {
     :keep_first => [0x20]
     :read_next => [0x21]
     :read_all => [0x22]
-    :jump(distance) => with_distance(0x30, distance)
-    :jump_if_any(distance) => with_distance(0x31, distance)
-    :jump_if_none(distance) => with_distance(0x32, distance)
+    :jump(distance) => with_number(0x30, u32.wrap(distance))
+    :jump_if_any(distance) => with_number(0x31, u32.wrap(distance))
+    :jump_if_none(distance) => with_number(0x32, u32.wrap(distance))
     :resume => [0x33]
+    :resume_within(count) => with_number(0x34, count)
   }
 }
 
@@ -73,9 +77,9 @@ fn with_pattern(opcode: u8, pattern: Pattern) -> List<u8> {
   bytes
 }
 
-fn with_distance(opcode: u8, distance: i32) -> List<u8> {
+fn with_number(opcode: u8, number: u32) -> List<u8> {
   var bytes: List<u8> = [opcode]
-  bytes.put_le32(u32.wrap(distance))
+  bytes.put_le32(number)
   bytes
 }
 
@@ -156,6 +160,7 @@ fn read_instruction(edit input: Cursor) -> Instruction? fails cursor.Error {
     0x31 => :jump_if_any(i32.wrap(input.le32()))
     0x32 => :jump_if_none(i32.wrap(input.le32()))
     0x33 => :resume
+    0x34 => :resume_within(input.le32())
     else => none
   }
 }

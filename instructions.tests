@@ -19,6 +19,7 @@ test "every instruction's bytes, worked by hand" {
     (:jump_if_any(0), [0x31, 0, 0, 0, 0]),
     (:jump_if_none(1), [0x32, 1, 0, 0, 0]),
     (:resume, [0x33]),
+    (:resume_within(0x8000_0102), [0x34, 2, 1, 0, 0x80]),
   ]
 
   for (instruction, bytes) in cases {

@@ -165,16 +165,25 @@ pub spec fn State.step(self, instruction: Instruction) -> State {
     } else {
       moved
     }
-    :resume => if @stack.last() is some(top) {
-      State {
-        ..self,
-        tagged: stored(@words, top.slots),
-        stack: @stack[..@stack.size - 1],
-        next: top.label,
-      }
+    :resume => if @stack.last() is some(top) { @resumed(top) } else { moved }
+    // A group's split is just before its label.
+    :resume_within(count) => if @stack.last() is some(top)
+        and @next - count <= top.label - 1 < @next {
+      @resumed(top)
     } else {
       moved
     }
+  }
+}
+
+spec fn State.resumed(self, top: Waiting) -> State {
+  require not @stack.is_empty()
+
+  State {
+    ..self,
+    tagged: stored(@words, top.slots),
+    stack: @stack[..@stack.size - 1],
+    next: top.label,
   }
 }
 

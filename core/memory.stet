@@ -91,6 +91,13 @@ pub fn SetAside.new() -> SetAside {
   SetAside { tags: [], groups: [] }
 }
 
+// Returns the label of the group that was set aside last.
+pub fn SetAside.last_label(self) -> Int? {
+  claim result == @stack().last()?.label
+
+  @groups.last()?.label
+}
+
 pub fn Memory.new() -> Memory {
   claim result.contents() == [] and result.tagged() == []
 

@@ -56,6 +56,7 @@ fn random_instruction(edit rng: random.Rng, pattern: Pattern) -> Instruction {
     :split(pattern),
     :resume,
     :resume,
+    :resume_within(u32(rng.below(8))),
     :write(pattern),
     :write(pattern),
     :erase,

@@ -4,6 +4,7 @@
 import associative { Instruction, Outcome, Pattern }
 
 type Slot { word: u64?, is_tagged: Bool = false }
+type Group { members: List<Bool>, split_at: Int }
 
 pub type Model { slots: List<Slot> }
 
@@ -31,6 +32,15 @@ fn Model.narrow(edit self, pattern: Pattern) {
   for edit slot in @slots { slot.is_tagged = slot.is_tagged and matches(slot, pattern) }
 }
 
+// Returns the position to go back to.
+fn Model.resume(edit self, group: Group) -> Int {
+  for index, edit slot in @slots {
+    slot.is_tagged = group.members[index] and slot.word is not none
+  }
+
+  group.split_at + 1
+}
+
 // Returns the outcome so far, and whether the program ended. `routines` has the end of each routine
 // in the program, by its start. A routine runs with no groups but its own, as it would by itself.
 pub fn Model.run(
@@ -39,8 +49,8 @@ pub fn Model.run(
   max_steps: Int,
   routines: Map<Int, Int>,
 ) -> (Outcome, Bool) {
-  var outcome = Outcome {}, next = 0, groups = List<(List<Bool>, Int)>()
-  var routine_end: Int? = none, hidden = List<(List<Bool>, Int)>()
+  var outcome = Outcome {}, next = 0, groups = List<Group>()
+  var routine_end: Int? = none, hidden = List<Group>()
   for _ in 0..max_steps {
     if next == program.size { break }
     if next == routine_end {
@@ -73,13 +83,13 @@ pub fn Model.run(
         outcome.passes.compares += 1
         others = @slots.map(slot => slot.is_tagged and not matches(slot, pattern))
         if others.has(true) and @slots.any(slot => slot.is_tagged and matches(slot, pattern)) {
-          groups.push((others, next))
+          groups.push(Group { members: others, split_at: at })
           @narrow(pattern)
         }
       }
-      :resume => if groups.pop() is some((members, after_split)) {
-        for index, edit slot in @slots { slot.is_tagged = members[index] and slot.word is not none }
-        next = after_split
+      :resume => if groups.pop() is some(group) { next = @resume(group) }
+      :resume_within(count) => if groups.pop() is some(group) {
+        if 1 <= at - group.split_at <= count { next = @resume(group) } else { groups.push(group) }
       }
       :write(pattern) => {
         outcome.passes.writes += 1
