@@ -1,9 +1,8 @@
 # Notes
 
 ## Open questions about the spec
-These need the owner's decision.
+This needs the owner's decision.
 - **Should a run be able to limit its memory?** Today `max_steps` counts only instructions. On a million words, the 23 bytes of `[:search(anything), :read_all, :jump_if_any(-1)]` take 3 GB in 800 steps, and end the caller long before the 2 million that honest stepping needs. Callers can use `tasks.isolated`, at the cost of copying the machine. The alternative is a second limit on `run`, for the records that are selected or set aside, with a new failure for callers to handle.
-- **Should `sort` leave alone the groups that the program set aside before it?** Today it resumes them, with no warning, so `split`, `add`, `search`, `sort` adds twice, and `split`, `sort`, `erase`, `resume` erases from the last group only. The alternative is a new instruction that marks where a routine's own groups begin. That changes `sort`'s bytes, and programs that split and then sort to order by two keys would need a `resume` of their own.
 
 SPEC.md is a brief, so these were decided here.
 - **How wide is a word?** 64 bits, and a record is one word.
@@ -19,11 +18,15 @@ SPEC.md is a brief, so these were decided here.
 5. A record comes back as it was loaded, unless a program wrote to it or erased it.
 6. Bytes that aren't a program are refused before any of them runs, and never crash the caller.
 7. Addition, minimum finding and sorting give the answers that ordinary arithmetic does, and the pass counts are exact.
+8. A routine does the same wherever it stands in a program. It never runs the program's own instructions again, skips them or touches its groups.
+9. An opcode keeps its meaning, so saved bytes run as before.
 
 ## Other rules
 - A write doesn't change which words are tagged, even if they no longer match.
 - A pass counts even if the memory is empty or nothing responds.
 - Groups that `split` set aside are dropped when the run ends. A word that's erased while it's set aside isn't tagged by `resume`.
 - `sort` moves no word, and leaves the greatest ones tagged. With no responders, it still takes a compare for each bit.
+- Bytes saved from a `sort` that ends with a plain `resume` (33) take the program's groups too. Encode the routine again to get one that doesn't.
+- `resume_within` accepts any count, even one that reaches back past the start of the program.
 - `add` changes the tags, so search again after it.
 - Erasing frees slots for later records, but memory never shrinks.

@@ -66,7 +66,7 @@ These return lists of the instructions above, to join with your own.
 | `sort(field)` | Selects the responders in ascending order, with ties in storage order. | A compare for each distinct prefix of the numbers, short of the whole field |
 | `add(addend, total, carry, among)` | Adds one field to another in every word that matches `among`, or in all of them. In those words, bit `carry` is left set just where the sum overflowed, and in the others it keeps its value. It fails if any of the four share a bit, or the addend is wider than the total. | For two fields of w bits, 4w + 1 compares and as many writes |
 
-**Don't run `sort` while a group of your own is set aside.** It ends with a `resume`, which can't tell your groups from its own, and so goes back to just after your `split`. The instructions from there to the sort run again for each group, so an `add` among them adds twice, and those after the sort run only for the last group. Sort in a run of its own, since tags last between runs and groups don't.
+A routine does the same wherever you put it, and leaves your groups set aside. So `[:split(pattern)] + sort(field)` sorts just the responders that the `split` leaves, and a `resume` after it goes back to sort the others.
 
 ## Speed
 Words are stored as 64 bit columns. A pass reads only the columns in its mask, 512 words at a time, and only a `search` visits blocks that have no responders. test/million.stet measured these on 1,048,576 random words, on one core of a Xeon with AVX-512.

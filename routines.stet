@@ -34,14 +34,13 @@ pub fn maximum(field: Field) -> List<Instruction> {
 // start from that bit and not from the top. It takes one compare for each distinct prefix of the
 // numbers, from the empty one to those that lack only the last bit.
 //
-// It ends by resuming until no group is left, so that includes any that you had set aside. For each
-// of those it goes back to just after your split, and runs your instructions from there again.
+// It resumes only its own groups. Any that you had set aside stay there, for your own `resume`.
 pub fn sort(field: Field) -> List<Instruction> {
   claim never panics
   claim result.size == field.width + 2 and is_sort_at(result, 0, field)
 
   splits = bits_from_top(field).map(bit => Instruction.split(Pattern { bits: 0, mask: bit }))
-  splits + [:read_all, :resume]
+  splits + [:read_all, :resume_within(u32(field.width + 1))]
 }
 
 // Returns a mask for each bit of the field, most significant first.
