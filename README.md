@@ -101,10 +101,11 @@ meaning.stet describes a plain machine, which keeps a list of words and follows 
 - `sort` selects each responder once, in ascending order, with ties in storage order.
 - `add` leaves the whole sum in the total and the carry bit of every word that matches, and changes no other bit. It accepts every layout in which no bit is shared and the addend is no wider than the total, and no other.
 - Each routine takes exactly the passes that its row above gives, except that a sort with no responders takes a compare for each bit.
+- Wherever it stands in a program, and however the run got to its first instruction, each routine does step for step what it would in a run of its own. It runs none of your instructions, goes on to the next one, and leaves your groups as they were.
 - `get` returns just a field's bits. A value that's packed into a field is read back from it, and sets no bit outside it.
 
 **Where the proofs stop**
-- The routines' claims are about a routine that's run as a whole program, on any words and tags. Programs that join routines with other instructions are only tested.
+- They say nothing of a routine's answer if you jump into the middle of it.
 - They assume the claims of Stet's own libraries, and that memory doesn't run out.
 
 ## What's only tested

@@ -201,6 +201,22 @@ pub proof fn routines_are_the_same_anywhere(
   claim reached.runs_as_if_alone(program, routines.minimum(field), steps)
   claim reached.runs_as_if_alone(program, routines.maximum(field), steps)
   claim reached.runs_as_if_alone(program, routines.sort(field), steps)
+
+  routines.routine_runs_alone(
+    machine.plain(),
+    program,
+    steps_before,
+    routines.minimum(field),
+    steps,
+  )
+  routines.routine_runs_alone(
+    machine.plain(),
+    program,
+    steps_before,
+    routines.maximum(field),
+    steps,
+  )
+  routines.routine_runs_alone(machine.plain(), program, steps_before, routines.sort(field), steps)
 }
 
 pub proof fn addition_is_the_same_anywhere(
@@ -216,6 +232,10 @@ pub proof fn addition_is_the_same_anywhere(
   spec reached = machine.plain().after(program, steps_before)
   claim if routines.add(addend, total, carry, among) returns addition {
     reached.runs_as_if_alone(program, addition, steps)
+  }
+
+  if routines.add(addend, total, carry, among) returns addition {
+    routines.routine_runs_alone(machine.plain(), program, steps_before, addition, steps)
   }
 }
 

@@ -3,7 +3,7 @@
 
 pub module
 
-part proofs/extremes, proofs/sorting, proofs/adding
+part proofs/extremes, proofs/sorting, proofs/adding, proofs/joining
 
 import ./associative { Field, Instruction, Pattern, anything }
 import ./meaning {

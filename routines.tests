@@ -122,7 +122,6 @@ test "a layout that would give wrong sums is refused" {
   expect add(Field { start: 9, width: 5 }, high, 8) fails :addend_too_wide
 }
 
-// The routines' claims are about one that's a whole program, so this compares with those runs.
 test "routines that are joined do what they do in separate runs" (seed: u64) {
   var rng = random.new(seed), joined = Machine.new(), separate = Machine.new()
   records = random_words(rng.below(700), rng.next())

@@ -28,7 +28,7 @@ internal spec fn is_sort_at(program: [Instruction], start: Int, field: Field) ->
       program[start + depth] == :split(bit_pattern(field, depth, false))
     })
     and program[start + field.width] == :read_all
-    and program[start + field.width + 1] == :resume
+    and program[start + field.width + 1] == :resume_within(u32(field.width + 1))
 }
 
 // ## The same sort, as a recursion on the bits
@@ -57,7 +57,7 @@ internal spec fn sort_order(words: [u64?], slots: [Int], field: Field, depth: In
   sort_order(words, zeros, field, depth + 1) + sort_order(words, ones, field, depth + 1)
 }
 
-// How many instructions that takes, up to the last `resume`.
+// How many instructions that takes, up to the last `resume_within`.
 internal spec fn sort_steps(words: [u64?], slots: [Int], field: Field, depth: Int) -> Int {
   require 0 <= depth
   claim result >= 1
@@ -86,8 +86,8 @@ spec fn sort_compares(words: [u64?], slots: [Int], field: Field, depth: Int) -> 
 
 // ## The machine follows the recursion
 
-// From the split at this depth, the machine selects all of its responders, and reaches `resume`
-// with the stack as it found it.
+// From the split at this depth, the machine selects all of its responders, and reaches its last
+// instruction with the stack as it found it.
 proof fn group_is_read(state: State, program: [Instruction], start: Int, field: Field, depth: Int) {
   spec words = state.words
 
@@ -127,7 +127,7 @@ proof fn group_is_read(state: State, program: [Instruction], start: Int, field: 
   read = state.after(program, 1 + first_steps)
   resumed = state.after(program, 2 + first_steps)
   filter_all(ones, slot => word_in(words, slot) is not none)
-  prove resumed == read.step(:resume)
+  prove resumed == read.step(:resume_within(u32(field.width + 1)))
   prove resumed == State { ..read, tagged: ones, stack: state.stack, next: state.next + 1 }
   group_is_read(resumed, program, start, field, depth + 1)
   steps_add_up(state, program, 2 + first_steps, sort_steps(words, ones, field, depth + 1))
