@@ -33,6 +33,15 @@ OutOfSteps is Shown {
   }
 }
 
+// The instruction that needed more room wasn't carried out. What came before it stays done.
+pub data OutOfRoom { max_held: Size, so_far: Outcome }
+
+OutOfRoom is Shown {
+  fn text(self) -> Text {
+    "the program would hold more records than max_held, which is {@max_held}"
+  }
+}
+
 // Returns a program's bytes, for Machine.run.
 pub fn encode(program: [Instruction]) -> List<u8> { instructions.encode(program) }
 
@@ -113,8 +122,12 @@ pub fn Machine.responder_count(self) -> Int {
 // Runs a program until it passes its last instruction. A program can loop forever, so if you don't
 // trust it, set max_steps to the most instructions that it may run. That doesn't limit memory,
 // which a loop of `read_all` or `split` can use up, so limit that with `tasks.isolated`.
-pub fn Machine.run(edit self, program: [u8], max_steps: Size? = none) -> Outcome
-    fails InvalidProgram | OutOfSteps {
+pub fn Machine.run(
+  edit self,
+  program: [u8],
+  max_steps: Size? = none,
+  max_held: Size? = none,
+) -> Outcome fails InvalidProgram | OutOfSteps | OutOfRoom {
   spec start = (old self).plain()
   claim never panics except [step_count_is_full]
   claim terminates

@@ -154,3 +154,71 @@ test "each kind of compare reads every column of a full mask" {
   var machine = holding([wanted, wanted ^ bit])
   expect machine.run(encode([:search(anything), compare, :read_all])).selected == [wanted]
 }
+
+const four_words: List<u64> = [0x31, 0x40, 0x11, 0x20]
+
+test "max_held stops a loop of read_all before the one that wouldn't fit" {
+  var machine = holding(four_words)
+  program = encode([:search(anything), :read_all, :jump_if_any(-1)])
+  so_far = Outcome { selected: four_words + four_words, passes: Passes { compares: 1 } }
+  expect machine.run(program, max_steps: 99, max_held: 11) fails OutOfRoom(stop)
+    and stop == OutOfRoom { max_held: 11, so_far }
+  expect machine.responder_count() == 4
+
+  // Both limits stop the sixth instruction.
+  expect machine.run(program, max_steps: 5, max_held: 11) fails OutOfSteps(stop)
+    and stop == OutOfSteps { max_steps: 5, so_far }
+}
+
+test "a split that wouldn't fit changes no tag and counts no pass" {
+  var machine = holding(four_words)
+  program = encode([:search(anything), :split(odd), :jump(-2)])
+  expect machine.run(program, max_steps: 99, max_held: 5) fails OutOfRoom { max_held: 5, so_far }
+    and so_far == Outcome { passes: Passes { compares: 5 } }
+  expect machine.responder_count() == 4
+}
+
+test "a read_next that wouldn't fit leaves its word for a later run" {
+  var machine = holding(four_words)
+  program = encode([:search(anything), :read_next, :jump_if_any(-1)])
+  expect machine.run(program, max_held: 3) fails OutOfRoom { so_far, .. }
+    and so_far.selected == [0x31, 0x40, 0x11]
+  expect machine.responder_count() == 1
+  expect machine.run(encode([:read_next]), max_held: 1).selected == [0x20]
+}
+
+test "a run that holds nothing needs no room" {
+  var machine = holding(four_words)
+  program = encode([
+    :search(anything),
+    :write(Pattern { bits: 0, mask: 1 }),
+    :split(odd),
+    :split(anything),
+    :search(odd),
+    :read_next,
+    :read_all,
+  ])
+  expect machine.run(program, max_held: 0) == Outcome { passes: Passes { compares: 4, writes: 1 } }
+  expect machine.records() == [0x30, 0x40, 0x10, 0x20]
+}
+
+test "a group counts at its first size until it's resumed, though its words are erased" {
+  var machine = holding([1, 2, 4])
+  even = Pattern { bits: 0, mask: 1 }
+  start: List<Instruction> = [:search(anything), :split(odd), :search(even), :erase]
+  program = encode(start + [:resume, :search(odd), :read_all, :read_all])
+  expect machine.run(program, max_held: 2).selected == [1, 1]
+
+  machine.load([2, 4])
+  expect machine.run(encode(start + [:search(odd), :read_all]), max_held: 2) fails OutOfRoom { .. }
+  expect machine.records() == [1]
+}
+
+test "invalid bytes are refused before either limit is looked at" {
+  var machine = holding(four_words)
+  bytes = encode([:search(anything), :read_all]) + [0xff]
+  expect machine.run(bytes, each(0, 99), max_held: 0) fails InvalidProgram { offset: 18, .. }
+}
+
+expect "{OutOfRoom { max_held: 3, so_far: Outcome {} }}"
+  == "the program would hold more records than max_held, which is 3"

@@ -1,5 +1,5 @@
 import random
-import ./associative { Machine, Outcome, Passes, anything, encode }
+import ./associative { Machine, OutOfRoom, Outcome, Passes, anything, encode }
 import ./tests/helpers { random_words }
 
 const odd = Pattern { bits: 1, mask: 1 }
@@ -198,4 +198,12 @@ test "a saved sort that ends with a plain resume still takes every group" {
     [0x80, 0x40, 0x20, 0x10].map(bit => Instruction.split(Pattern { bits: 0, mask: u64(bit) }))
   expect machine.run(encode(split_by_parity + splits + [:read_all, :resume]))
     == Outcome { selected: [0x11, 0x31, 0x20, 0x40], passes: Passes { compares: 13 } }
+}
+
+test "a sort needs room for just its responders" {
+  var machine = holding([0x31, 0x40, 0x11, 0x20])
+  program = encode([:search(anything)] + sort(high_digit))
+  expect machine.run(program, max_held: 4)
+    == Outcome { selected: [0x11, 0x20, 0x31, 0x40], passes: Passes { compares: 8 } }
+  expect machine.run(program, max_held: 3) fails OutOfRoom { .. }
 }
