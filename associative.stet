@@ -142,11 +142,13 @@ pub fn Machine.run(
   claim fails InvalidProgram(_) == (instructions.decode(program) fails _)
   claim if fails InvalidProgram(_) { identical(self, old self) }
 
-  // It does just what the plain machine does, and stops when that ends or at the limit.
+  // It does just what the plain machine does, and stops when that ends or at a limit. It never
+  // holds more than max_held.
   claim if succeeds and instructions.decode(program) returns code {
     any steps: Int {
       0 <= steps <= (max_steps else steps)
         and start.after(code, steps).next == code.size
+        and start.has_room(code, steps, max_held)
         and @shows(result, start.after(code, steps))
     }
   }
@@ -154,7 +156,18 @@ pub fn Machine.run(
   claim if fails OutOfSteps(stop) and instructions.decode(program) returns code {
     max_steps == stop.max_steps
       and start.after(code, stop.max_steps).next != code.size
+      and start.has_room(code, stop.max_steps, max_held)
       and @shows(stop.so_far, start.after(code, stop.max_steps))
+  }
+
+  // It's only out of room if it had a step left, and that step would have held too much.
+  claim if fails OutOfRoom(stop) and instructions.decode(program) returns code {
+    max_held == stop.max_held and any steps: Int {
+      0 <= steps < (max_steps else steps + 1)
+        and start.has_room(code, steps, max_held)
+        and start.after(code, steps + 1).held() > stop.max_held
+        and @shows(stop.so_far, start.after(code, steps))
+    }
   }
 
   code = instructions.decode(program)

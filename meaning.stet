@@ -194,6 +194,17 @@ pub spec fn State.after(self, program: [Instruction], steps: Int) -> State {
   if program.get(state.next) is some(instruction) { state.step(instruction) } else { state }
 }
 
+pub spec fn words_waiting(stack: [Waiting]) -> Int { stack.sum(group => group.slots.size) }
+
+// A run holds each record that it has selected, and each word of each group that's waiting.
+pub spec fn State.held(self) -> Int { @selected.size + words_waiting(@stack) }
+
+// True if there's no limit, or the run holds no more than that at any point in these steps.
+pub spec fn State.has_room(self, program: [Instruction], steps: Int, max_held: Size?) -> Bool {
+  limit = max_held else return true
+  every done in 0..steps + 1 { @after(program, done).held() <= limit }
+}
+
 // ## A routine among other instructions
 
 // True if these instructions stand in the program from this position on.

@@ -1,7 +1,9 @@
 // Rules that span several calls. Each function makes the package's real calls, and its claims are
 // proved for every machine that a caller could have. Nothing calls them.
 
-import ./associative { Field, Instruction, Machine, Outcome, Passes, Pattern, encode }
+import ./associative {
+  Field, Instruction, Machine, OutOfRoom, OutOfSteps, Outcome, Passes, Pattern, encode,
+}
 import ./instructions { jumps_stay_inside }
 import ./meaning { word_in }
 import ./routines
@@ -110,13 +112,26 @@ pub proof fn program_reads_back(program: [Instruction]) {
   claim associative.decode(encode(program)) == program
 }
 
-// With a limit on its steps, no bytes can make a run panic or keep it going. It can still run out
-// of memory.
+// With a limit on its steps, no bytes can make a run panic or keep it going.
 pub fn run_untrusted(edit machine: Machine, bytes: [u8], max_steps: Size) -> Outcome {
   claim never panics
   claim terminates
 
   machine.run(bytes, max_steps)
+}
+
+// However a run ends, it hands back no more records than max_held.
+pub fn run_in_little_room(
+  edit machine: Machine,
+  bytes: [u8],
+  max_steps: Size?,
+  max_held: Size,
+) -> Outcome {
+  claim if succeeds { result.selected.size <= max_held }
+  claim if fails OutOfSteps(stop) { stop.so_far.selected.size <= max_held }
+  claim if fails OutOfRoom(stop) { stop.so_far.selected.size <= max_held }
+
+  machine.run(bytes, max_steps, max_held)
 }
 
 // ## The routines

@@ -1,4 +1,4 @@
-import associative { Field, Instruction, Machine, OutOfSteps, Pattern, anything, encode }
+import associative { Field, Instruction, Machine, OutOfRoom, OutOfSteps, Pattern, anything, encode }
 import random
 import associative/routines
 import ./helpers { random_words, with_jumps_inside }
@@ -10,13 +10,20 @@ fn expect_same_run(
   program: [Instruction],
   max_steps: Size = 30,
   routine_ends: Map<Int, Int> = Map(),
+  max_held: Size? = none,
 ) {
-  (expected, has_ended) = model.run(program, max_steps, routine_ends)
-  if has_ended {
-    expect machine.run(encode(program), max_steps) == expected
-  } else {
-    expect machine.run(encode(program), max_steps) fails OutOfSteps { so_far, .. }
-      and so_far == expected
+  (expected, stop) = model.run(program, max_steps, max_held, routine_ends)
+  bytes = encode(program)
+  match stop {
+    :ended => expect machine.run(bytes, max_steps, max_held) == expected
+    :out_of_steps => {
+      expect machine.run(bytes, max_steps, max_held) fails OutOfSteps { so_far, .. }
+        and so_far == expected
+    }
+    :out_of_room => {
+      expect machine.run(bytes, max_steps, max_held) fails OutOfRoom { so_far, .. }
+        and so_far == expected
+    }
   }
 
   expect machine.records() == model.records()
@@ -105,6 +112,27 @@ test "so do programs on words that are nearly alike" (seed: u64) {
     })
 
     expect_same_run(edit machine, edit model, with_jumps_inside(program))
+  }
+}
+
+// Each machine runs several programs, so some begin where another ran out of room.
+test "a run stops just where it would hold more than max_held" (seed: u64) {
+  var rng = random.new(seed)
+  for round in 0..20 {
+    var machine = Machine.new(), model = Model.new()
+    for _ in 0..3 {
+      records = random_words(rng.below(if round == 0 { 700 } else { 6 }), rng.next())
+      machine.load(records)
+      model.load(records)
+      var program: List<Instruction> = [:search(anything)]
+      for _ in 0..rng.below(12) {
+        pattern = Pattern { bits: rng.next(), mask: u64(1) << rng.below(64) }
+        program.push(random_instruction(edit rng, pattern))
+      }
+
+      max_held = Size(rng.below(2 * machine.record_count() + 1))
+      expect_same_run(edit machine, edit model, with_jumps_inside(program), max_held: max_held)
+    }
   }
 }
 

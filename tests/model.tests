@@ -6,6 +6,8 @@ import associative { Instruction, Outcome, Pattern }
 type Slot { word: u64?, is_tagged: Bool = false }
 type Group { members: List<Bool>, split_at: Int }
 
+pub type Stop = ended | out_of_steps | out_of_room
+
 pub type Model { slots: List<Slot> }
 
 pub fn Model.new() -> Model { Model { slots: [] } }
@@ -41,14 +43,15 @@ fn Model.resume(edit self, group: Group) -> Int {
   group.split_at + 1
 }
 
-// Returns the outcome so far, and whether the program ended. `routines` has the end of each routine
-// in the program, by its start. A routine runs with no groups but its own, as it would by itself.
+// Returns the outcome so far, and why the run stopped. `routines` has the end of each routine in
+// the program, by its start. A routine runs with no groups but its own, as it would by itself.
 pub fn Model.run(
   edit self,
   program: [Instruction],
   max_steps: Int,
+  max_held: Size?,
   routines: Map<Int, Int>,
-) -> (Outcome, Bool) {
+) -> (Outcome, Stop) {
   var outcome = Outcome {}, next = 0, groups = List<Group>()
   var routine_end: Int? = none, hidden = List<Group>()
   for _ in 0..max_steps {
@@ -63,6 +66,7 @@ pub fn Model.run(
       routine_end = end
     }
 
+    before = (copy @slots, copy outcome)
     at = next
     next += 1
     first = @slots.find_where(slot => slot.is_tagged)
@@ -115,7 +119,14 @@ pub fn Model.run(
       :jump_if_any(distance) => if first is not none { next = at + distance }
       :jump_if_none(distance) => if first is none { next = at + distance }
     }
+
+    // An instruction that took too much room is undone.
+    waiting = (hidden + groups).sum(group => group.members.count(is_member => is_member))
+    if max_held is some(limit) and outcome.selected.size + waiting > limit {
+      @slots = before.0
+      return (before.1, :out_of_room)
+    }
   }
 
-  (outcome, next == program.size)
+  (outcome, if next == program.size { :ended } else { :out_of_steps })
 }
