@@ -1,10 +1,7 @@
 # Notes
 
 ## Open questions about the spec
-This needs the owner's decision.
-- **Should a run be able to limit its memory?** Today `max_steps` counts only instructions. On a million words, the 23 bytes of `[:search(anything), :read_all, :jump_if_any(-1)]` take 3 GB in 800 steps, and end the caller long before the 2 million that honest stepping needs. Callers can use `tasks.isolated`, at the cost of copying the machine. The alternative is a second limit on `run`, for the records that are selected or set aside, with a new failure for callers to handle.
-
-SPEC.md is a brief, so these were decided here.
+None is open. SPEC.md is a brief, so these were decided here.
 - **How wide is a word?** 64 bits, and a record is one word.
 - **Is a million words a limit?** No. It's the size that the machine is timed at, and memory grows as records are loaded.
 - **What is storage order once words have been erased?** The order of the slots. A new record takes the first empty slot, so it can come before an older one.
@@ -20,6 +17,8 @@ SPEC.md is a brief, so these were decided here.
 7. Addition, minimum finding and sorting give the answers that ordinary arithmetic does, and the pass counts are exact.
 8. A routine does the same wherever it stands in a program. It never runs the program's own instructions again, skips them or touches its groups.
 9. An opcode keeps its meaning, so saved bytes run as before.
+10. A run never holds more than `max_held`, and one that stays within it is just as it would be with no limit.
+11. With `max_held` set, no bytes can make a run's memory keep growing, however many steps it takes.
 
 ## Other rules
 - A write doesn't change which words are tagged, even if they no longer match.

@@ -28,12 +28,15 @@ demo/main.stet scores a race by adding, erasing, stepping, finding a minimum and
 |-|-|
 | `machine.load(records)` | Puts each record in the first empty slot, untagged. Memory grows as needed. |
 | `machine.run(bytes)` | Runs a program to its end, and returns `selected` and `passes`. Bytes that aren't a program fail with `InvalidProgram`. Words and tags last from one run to the next. |
-| `machine.run(bytes, max_steps: n)` | For a program that might loop forever. After n instructions it fails with `OutOfSteps`, which holds the outcome so far. Nothing is undone. It doesn't limit memory, as explained below. |
+| `machine.run(bytes, max_steps: n)` | For a program that might loop forever. After n instructions it fails with `OutOfSteps`, which holds the outcome so far. Nothing is undone. |
+| `machine.run(bytes, max_held: n)` | For a program that might use up your memory. An instruction that would have the run hold more than n records isn't carried out, and the run fails with `OutOfRoom`, which has the limit and the outcome so far. Nothing earlier is undone. If `max_steps` is used up at the same instruction, the failure is `OutOfSteps`. |
 | `records()`, `record_count()`, `responder_count()` | Look at the machine without running a pass. `responder_count()` counts afresh each time, so to step from your own loop, run `read_next` until it selects nothing. |
 | `encode(instructions)`, `decode(bytes)` | Convert between instructions and their bytes. |
 | `Field { start, width }` | Names some bits of a word as an unsigned number, with `pack(value)`, `get(word)` and the pattern `holding(value)`. A field outside the word, or a value too large for it, panics. |
 
-**A loop can use up the caller's memory before it reaches `max_steps`.** On a million responders, each `read_all` keeps another 8 MB, and each `split` up to 150 KB until it's resumed. Running out ends the calling program. So if you don't trust the bytes, also run them on a copy of the machine, inside `tasks.isolated` with a `memory` limit (`stet doc TASKS.limits`).
+**If you don't trust the bytes, set both limits.** `max_steps` alone doesn't limit memory, and running out of it ends the calling program. `max_held` alone doesn't stop a loop that holds nothing.
+
+A run *holds* each record that it has selected, once for each time, and each word in each group that's set aside. A group counts at the size that it had when it was set aside, until it's resumed. Responders don't count, and every run starts at zero.
 
 ## Instructions
 An instruction is its opcode byte and then its operand. A *pattern* is 8 bytes of bits and then 8 of mask, and bits outside the mask are ignored. A *distance* is a signed 4-byte count of instructions from the jump itself, and may reach just past the last one, which ends the run. A *count* is 4 bytes, unsigned. Numbers are little-endian. Empty slots never match.

@@ -120,8 +120,9 @@ pub fn Machine.responder_count(self) -> Int {
 }
 
 // Runs a program until it passes its last instruction. A program can loop forever, so if you don't
-// trust it, set max_steps to the most instructions that it may run. That doesn't limit memory,
-// which a loop of `read_all` or `split` can use up, so limit that with `tasks.isolated`.
+// trust it, set max_steps to the most instructions that it may run. To limit its memory, set
+// max_held to the most records that it may hold, which are those that it has selected and those in
+// groups that are set aside.
 pub fn Machine.run(
   edit self,
   program: [u8],
@@ -172,15 +173,27 @@ pub fn Machine.run(
 
   code = instructions.decode(program)
   var outcome = Outcome {}, aside = SetAside.new(), at = 0, steps = 0
+  var held = 0  // Counting takes time, so it's only done if there's a limit.
   while at < code.size {
     invariant @state(outcome, aside, at) == start.after(code, steps)
     invariant aside.fits(@memory) and stays_inside(@state(outcome, aside, at), code)
     invariant 0 <= steps <= (max_steps else steps)
     invariant 0 <= outcome.passes.compares <= steps and 0 <= outcome.passes.writes <= steps
+    invariant start.has_room(code, steps, max_held)
+    invariant if max_held is some(limit) {
+      held == start.after(code, steps).held() and 0 <= held <= limit
+    }
+
     decreases (max_steps else Int.max_value()) - steps
 
     if max_steps is some(limit) and steps == limit {
       fail OutOfSteps { max_steps: limit, so_far: outcome }
+    }
+
+    if max_held is some(limit) {
+      change = @change_in_held(code[at], at, aside)
+      if change > limit - held { fail OutOfRoom { max_held: limit, so_far: outcome } }
+      held += change
     }
 
     steps = steps.checked_add(1) else step_count_is_full()
@@ -249,6 +262,24 @@ fn Machine.execute(
   }
 
   at + 1
+}
+
+// Returns how many more records the run would hold after the instruction, without carrying it out.
+fn Machine.change_in_held(self, instruction: Instruction, at: Size, aside: SetAside) -> Int {
+  spec before = @state(Outcome {}, aside, at)
+  claim never panics
+  claim terminates
+  claim result == before.step(instruction).held() - before.held()
+
+  match instruction {
+    :split(pattern) => @memory.split_size(pattern)
+    :read_next => Int(@memory.has_responders())
+    :read_all => @memory.responder_count()
+    :resume => -aside.last_size()
+    :resume_within(count) => if is_split_within(aside, count, at) { -aside.last_size() } else { 0 }
+    :search(_) | :narrow(_) | :prefer(_) | :write(_) | :erase | :keep_first => 0
+    :jump(_) | :jump_if_any(_) | :jump_if_none(_) => 0
+  }
 }
 
 // True if the last group was set aside by one of the `count` instructions before this position.

@@ -98,6 +98,15 @@ pub fn SetAside.last_label(self) -> Int? {
   @groups.last()?.label
 }
 
+// Returns how many words that group had when it was set aside, or 0 if there's no group.
+pub fn SetAside.last_size(self) -> Int {
+  claim never panics
+  claim result == if @stack().last() is some(top) { top.slots.size } else { 0 }
+
+  group = @groups.last() else return 0
+  count_tagged(@tags[group.start..])
+}
+
 pub fn Memory.new() -> Memory {
   claim result.contents() == [] and result.tagged() == []
 
@@ -300,6 +309,36 @@ pub simd fn Memory.split(edit self, pattern: Pattern, edit aside: SetAside, labe
   } else if aside.tags.size > start {
     aside.groups.push(Group { start, label })
   }
+}
+
+// Returns how many words a split would set aside.
+pub simd fn Memory.split_size(self, pattern: Pattern) -> Int {
+  spec matched = matches(@contents(), @tagged(), pattern)
+  claim never panics
+  claim terminates
+  claim result == if matched.is_empty() { 0 } else { misses(@contents(), @tagged(), pattern).size }
+
+  proof columns_decide(@columns, @occupied, @responders, pattern)
+  total = count_tagged(@responders)
+  if total == 1 { return 0 }
+
+  var kept = 0
+  for at, tags in @responders {
+    invariant kept == agreeing(@columns, slots_of(@responders[..at]), pattern, true).size
+    invariant 0 <= kept <= at * block_slots
+
+    slots = matching(@columns, tags.block, tags.slots, pattern)
+    proof block_is_divided(
+      @columns,
+      @responders[..at + 1],
+      slots,
+      blocks.without(tags.slots, slots),
+      pattern,
+    )
+    kept += blocks.count(slots)
+  }
+
+  if kept == 0 { 0 } else { total - kept }
 }
 
 // Makes the group that was set aside last the responders, and returns its label.
@@ -550,9 +589,16 @@ pub fn Memory.has_responders(self) -> Bool {
 
 pub fn Memory.responder_count(self) -> Int {
   claim never panics
-  claim result == @tagged().size by { tagged_are_counted(@responders) }
+  claim result == @tagged().size
 
-  @responders.sum(tags => blocks.count(tags.slots))
+  count_tagged(@responders)
+}
+
+inline fn count_tagged(list: [Tags]) -> Int {
+  claim never panics
+  claim result == slots_of(list).size by { tagged_are_counted(list) }
+
+  list.sum(tags => blocks.count(tags.slots))
 }
 
 // Appends every responder's word, in storage order.
