@@ -38,6 +38,8 @@ demo/main.stet scores a race by adding, erasing, stepping, finding a minimum and
 
 A run *holds* each record that it has selected, once for each time, and each word in each group that's set aside. A group counts at the size that it had when it was set aside, until it's resumed. Responders don't count, and every run starts at zero.
 
+**A held record costs at most 300 bytes.** The worst is a word that's a group by itself, which takes 88 bytes, in lists that have up to three times that room while they double. A selected record takes 8, or 24 at worst, and the words of a large group as little as a bit each. Apart from those, a run needs its decoded program, and under a byte for each slot in the machine.
+
 ## Instructions
 An instruction is its opcode byte and then its operand. A *pattern* is 8 bytes of bits and then 8 of mask, and bits outside the mask are ignored. A *distance* is a signed 4-byte count of instructions from the jump itself, and may reach just past the last one, which ends the run. A *count* is 4 bytes, unsigned. Numbers are little-endian. Empty slots never match.
 
@@ -83,6 +85,8 @@ Words are stored as 64 bit columns. A pass reads only the columns in its mask, 5
 | Read them all | 4 ms |
 | Step through them all | 80 ms |
 | Sort by all 64 bits, in 46 million passes | 0.8 s |
+
+With `max_held`, each `split` is sized before it's carried out, so a sort takes up to twice as long.
 
 ## What's proved
 meaning.stet describes a plain machine, which keeps a list of words and follows the table of instructions above. The real one, with its bit columns, is proved against it for every memory and every program. proved.stet has the rules that span several calls, and `stet prove --list-claims` lists them all.
