@@ -95,7 +95,8 @@ meaning.stet describes a plain machine, which keeps a list of words and follows 
 - A search tags just the stored words that match. No instruction ever leaves an empty slot tagged, whatever its mask.
 - A write sets the masked bits of tagged words, and changes no other bit, word or tag.
 - Stepping with `[:read_next, :jump_if_any(-1)]` selects each responder exactly once, in storage order.
-- A run leaves the words and tags that the plain machine does, with the same selected records and pass counts. It fails with `OutOfSteps` just when that hasn't ended after `max_steps`.
+- A run leaves the words and tags that the plain machine does, with the same selected records and pass counts. It fails with `OutOfSteps` just when that hasn't ended or run out of room after `max_steps`.
+- A run never holds more than `max_held`. It fails with `OutOfRoom` just when it has a step left and that step would hold more, and leaves everything as it was before that step. Otherwise the limit changes nothing.
 - `load` puts each record in the first empty slot, untagged, and overwrites no word. A program that neither writes nor erases changes no word. `records()`, `record_count()` and `responder_count()` report what's there.
 - `load` always ends without a panic, and so does a run with `max_steps`, whatever its bytes, as long as memory lasts. A run with no limit stops when the plain machine does, and can only panic if that's still going after 2^63 instructions.
 

@@ -338,6 +338,7 @@ pub simd fn Memory.split_size(self, pattern: Pattern) -> Int {
     kept += blocks.count(slots)
   }
 
+  proof each_matches_or_misses(@contents(), @tagged(), pattern)
   if kept == 0 { 0 } else { total - kept }
 }
 

@@ -235,6 +235,15 @@ proof fn block_is_divided(
 
 // ## Setting aside
 
+proof fn each_matches_or_misses(words: [u64?], slots: [Int], pattern: Pattern) {
+  claim matches(words, slots, pattern).size + misses(words, slots, pattern).size == slots.size
+
+  if slots.last() is some(last) {
+    each_matches_or_misses(words, slots[..slots.size - 1], pattern)
+    prove slots == slots[..slots.size - 1] + [last]
+  }
+}
+
 spec fn stack_of(tags: [Tags], groups: [Group]) -> List<Waiting> {
   claim result.size == groups.size
 
