@@ -97,6 +97,7 @@ meaning.stet describes a plain machine, which keeps a list of words and follows 
 - Stepping with `[:read_next, :jump_if_any(-1)]` selects each responder exactly once, in storage order.
 - A run leaves the words and tags that the plain machine does, with the same selected records and pass counts. It fails with `OutOfSteps` just when that hasn't ended or run out of room after `max_steps`.
 - A run never holds more than `max_held`. It fails with `OutOfRoom` just when it has a step left and that step would hold more, and leaves everything as it was before that step. Otherwise the limit changes nothing.
+- Between instructions, the lists of selected records and of groups never have more than `max_held` entries, whatever the bytes. What that comes to in bytes is only measured.
 - `load` puts each record in the first empty slot, untagged, and overwrites no word. A program that neither writes nor erases changes no word. `records()`, `record_count()` and `responder_count()` report what's there.
 - `load` always ends without a panic, and so does a run with `max_steps`, whatever its bytes, as long as memory lasts. A run with no limit stops when the plain machine does, and can only panic if that's still going after 2^63 instructions.
 
@@ -119,6 +120,7 @@ meaning.stet describes a plain machine, which keeps a list of words and follows 
 ## What's only tested
 - That the opcodes and operands are the bytes in the table above, the offset and problem in an `InvalidProgram`, which `InvalidLayout` an addition fails with, and the errors' messages.
 - That meaning.stet says what the table of instructions does, beyond the rules above. Generated programs are compared with a second model, tests/model.tests, which shares no code with it. The routines are also compared with ordinary arithmetic and sorting, up to a million words.
+- That a held record costs at most 300 bytes, and that a sort needs room for just its responders. test/held.stet runs endless loops and a million-word sort under a cap on memory.
 - The demo. Speed is only measured.
 
 Checked at run time: that a `Field` is inside the word, that a value fits its field, that `carry` is from 0 to 63, and that `record_count()` fits a Size. The build also keeps some checks on indexes and counts, though they're proved never to fail.

@@ -184,6 +184,8 @@ pub fn Machine.run(
       held == start.after(code, steps).held() and 0 <= held <= limit
     }
 
+    // So the lists that last from one step to the next can't keep growing.
+    invariant if max_held is some(limit) { outcome.selected.size + aside.entry_count() <= limit }
     decreases (max_steps else Int.max_value()) - steps
 
     if max_steps is some(limit) and steps == limit {

@@ -56,10 +56,10 @@ spec fn is_occupied(tags: Tags, occupied: [Line]) -> Bool {
   tags.block < occupied.size and blocks.is_within(tags.slots, occupied[tags.block])
 }
 
-// Every tag belongs to a group, and each group is in the responders' order.
+// Every tag belongs to a group, and each group has some, in the responders' order.
 spec fn is_stack(tags: [Tags], groups: [Group]) -> Bool {
   top = groups.last() else return tags.size == 0
-  top.start <= tags.size
+  top.start < tags.size
     and is_descending(tags[top.start..])
     and is_stack(tags[..top.start], groups[..groups.size - 1])
 }
@@ -84,6 +84,13 @@ pub spec fn Memory.tagged(self) -> List<Int> {
 
 // The groups, with the latest last.
 pub spec fn SetAside.stack(self) -> List<Waiting> { stack_of(@tags, @groups) }
+
+// The length of the longer list. Nothing takes up an entry without holding a word.
+pub spec fn SetAside.entry_count(self) -> Int {
+  claim result <= meaning.words_waiting(@stack()) by { entries_hold_words(@tags, @groups) }
+
+  max(@tags.size, @groups.size)
+}
 
 pub fn SetAside.new() -> SetAside {
   claim result.stack() == []

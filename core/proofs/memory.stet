@@ -253,6 +253,22 @@ spec fn stack_of(tags: [Tags], groups: [Group]) -> List<Waiting> {
     + [Waiting { slots: slots_of(tags[start..]), label: top.label }]
 }
 
+proof fn entries_hold_words(tags: [Tags], groups: [Group]) {
+  require is_stack(tags, groups)
+  claim groups.size <= tags.size <= meaning.words_waiting(stack_of(tags, groups))
+
+  if groups.last() is some(top) {
+    entries_hold_words(tags[..top.start], groups[..groups.size - 1])
+    tags_have_slots(tags[top.start..])
+  }
+}
+
+proof fn tags_have_slots(list: [Tags]) {
+  claim list.size <= slots_of(list).size
+
+  if list.size > 0 { tags_have_slots(list[..list.size - 1]) }
+}
+
 proof fn block_is_resumed(columns: Columns, occupied: [Line], list: [Tags], slots: Line) {
   spec words = contents_of(columns, occupied)
   spec last = list[list.size - 1]
