@@ -604,7 +604,7 @@ pub fn Memory.responder_count(self) -> Int {
 
 inline fn count_tagged(list: [Tags]) -> Int {
   claim never panics
-  claim result == slots_of(list).size by { tagged_are_counted(list) }
+  claim result == slots_of(list).size
 
   list.sum(tags => blocks.count(tags.slots))
 }

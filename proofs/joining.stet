@@ -64,21 +64,6 @@ proof fn own_groups_stay_on_top(
 
   if steps <= 0 { return }
   own_groups_stay_on_top(first, program, steps - 1, start, routine)
-  state = first.after(program, steps - 1)
-  if program.get(state.next) is some(instruction) {
-    step_keeps_them_on_top(state, instruction, start, routine)
-  }
-}
-
-proof fn step_keeps_them_on_top(
-  state: State,
-  instruction: Instruction,
-  start: Int,
-  routine: [Instruction],
-) {
-  require is_self_contained(routine), are_on_top(state, start, routine)
-  require if routine.get(state.next - start) is some(own) { instruction == own }
-  claim are_on_top(state.step(instruction), start, routine)
 }
 
 // ## So the groups below them make no difference

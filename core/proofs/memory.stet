@@ -240,7 +240,6 @@ proof fn each_matches_or_misses(words: [u64?], slots: [Int], pattern: Pattern) {
 
   if slots.last() is some(last) {
     each_matches_or_misses(words, slots[..slots.size - 1], pattern)
-    prove slots == slots[..slots.size - 1] + [last]
   }
 }
 
@@ -313,12 +312,6 @@ proof fn tagged_are_ascending(list: [Tags]) {
     tagged_are_ascending(list[..list.size - 1])
     line_is_ascending(last.block, last.slots, block_slots)
   }
-}
-
-proof fn tagged_are_counted(list: [Tags]) {
-  claim slots_of(list).size == list.sum(tags => blocks.size_of(tags.slots))
-
-  if list.size > 0 { tagged_are_counted(list[..list.size - 1]) }
 }
 
 proof fn first_is_taken(block: Int, line: Line) {
