@@ -99,7 +99,7 @@ meaning.stet describes a plain machine, which keeps a list of words and follows 
 - A run never holds more than `max_held`. It fails with `OutOfRoom` just when it has a step left and that step would hold more, and leaves everything as it was before that step. Otherwise the limit changes nothing.
 - Between instructions, the lists of selected records and of groups never have more than `max_held` entries, whatever the bytes. What that comes to in bytes is only measured.
 - `load` puts each record in the first empty slot, untagged, and overwrites no word. A program that neither writes nor erases changes no word. `records()`, `record_count()` and `responder_count()` report what's there.
-- `load` always ends without a panic, and so does a run with `max_steps`, whatever its bytes, as long as memory lasts. A run with no limit stops when the plain machine does, and can only panic if that's still going after 2^63 instructions.
+- `load` always ends without a panic, and so does a run with `max_steps`, whatever its bytes, as long as memory lasts. A run without `max_steps` stops when the plain machine does or when it's out of room, and can only panic if that's still going after 2^63 instructions.
 
 **Bytes**
 - Decoding any bytes ends without a panic. It accepts the encoding of every program whose jumps stay inside it, and returns that program. It accepts nothing else.

@@ -133,7 +133,7 @@ pub fn Machine.run(
   claim never panics except [step_count_is_full]
   claim terminates
 
-  // It only panics with no limit, and if the plain machine is still going after 2^63 - 1 steps.
+  // It only panics without max_steps, if the plain machine is still going after 2^63 - 1 steps.
   claim before step_count_is_full() {
     max_steps is none
       and instructions.decode(program) returns code
@@ -205,7 +205,7 @@ pub fn Machine.run(
   outcome
 }
 
-// Only a run with no limit can get here, after 2^63 instructions, which would take centuries.
+// Only a run without max_steps can get here, after 2^63 instructions, which would take centuries.
 fn step_count_is_full() -> never { panic("the run has more steps than an Int can count") }
 
 spec fn Machine.state(self, outcome: Outcome, aside: SetAside, at: Int) -> State {

@@ -161,7 +161,7 @@ test "max_held stops a loop of read_all before the one that wouldn't fit" {
   var machine = holding(four_words)
   program = encode([:search(anything), :read_all, :jump_if_any(-1)])
   so_far = Outcome { selected: four_words + four_words, passes: Passes { compares: 1 } }
-  expect machine.run(program, max_steps: 99, max_held: 11) fails OutOfRoom(stop)
+  expect machine.run(program, max_held: 11) fails OutOfRoom(stop)
     and stop == OutOfRoom { max_held: 11, so_far }
   expect machine.responder_count() == 4
 
@@ -173,7 +173,7 @@ test "max_held stops a loop of read_all before the one that wouldn't fit" {
 test "a split that wouldn't fit changes no tag and counts no pass" {
   var machine = holding(four_words)
   program = encode([:search(anything), :split(odd), :jump(-2)])
-  expect machine.run(program, max_steps: 99, max_held: 5) fails OutOfRoom { max_held: 5, so_far }
+  expect machine.run(program, max_held: 5) fails OutOfRoom { max_held: 5, so_far }
     and so_far == Outcome { passes: Passes { compares: 5 } }
   expect machine.responder_count() == 4
 }
