@@ -34,7 +34,7 @@ demo/main.stet scores a race by adding, erasing, stepping, finding a minimum and
 | `encode(instructions)`, `decode(bytes)` | Convert between instructions and their bytes. |
 | `Field { start, width }` | Names some bits of a word as an unsigned number, with `pack(value)`, `get(word)` and the pattern `holding(value)`. A field outside the word, or a value too large for it, panics. |
 
-**If you don't trust the bytes, set both limits.** `max_steps` alone doesn't limit memory, and running out of it ends the calling program. `max_held` alone doesn't stop a loop that holds nothing.
+**If you don't trust the bytes, set both limits.** `max_steps` alone doesn't limit memory, and running out of it ends the calling program. `max_held` alone doesn't stop an endless loop that stays within it.
 
 A run *holds* each record that it has selected, once for each time, and each word in each group that's set aside. A group counts at the size that it had when it was set aside, until it's resumed. Responders don't count, and every run starts at zero.
 
