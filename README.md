@@ -49,6 +49,7 @@ An instruction is its opcode byte and then its operand. A *pattern* is 8 bytes o
 | 02 | `narrow(pattern)` | compare | Untags the responders that don't match. |
 | 03 | `prefer(pattern)` | compare | The same, unless none match, when it changes nothing. |
 | 04 | `split(pattern)` | compare | As `prefer`, but if it untags any responders, it sets them aside as a group. |
+| 05 | `exclude(pattern)` | compare | Untags the responders that match. |
 | 10 | `write(pattern)` | write | Sets the masked bits of every responder. |
 | 11 | `erase` | write | Empties every responder's slot. |
 | 20 | `keep_first` | | Untags every responder but the first. |

@@ -247,6 +247,7 @@ fn Machine.execute(
     :narrow(pattern) => @memory.narrow(pattern)
     :prefer(pattern) => @memory.prefer(pattern)
     :split(pattern) => @memory.split(pattern, edit aside, label: at + 1)
+    :exclude(pattern) => @memory.exclude(pattern)
     :write(pattern) => @memory.write(pattern)
     :erase => @memory.erase()
     :keep_first => @memory.keep_first()
@@ -279,7 +280,7 @@ fn Machine.change_in_held(self, instruction: Instruction, at: Size, aside: SetAs
     :read_all => @memory.responder_count()
     :resume => -aside.last_size()
     :resume_within(count) => if is_split_within(aside, count, at) { -aside.last_size() } else { 0 }
-    :search(_) | :narrow(_) | :prefer(_) | :write(_) | :erase | :keep_first => 0
+    :search(_) | :narrow(_) | :prefer(_) | :exclude(_) | :write(_) | :erase | :keep_first => 0
     :jump(_) | :jump_if_any(_) | :jump_if_none(_) => 0
   }
 }
@@ -291,7 +292,7 @@ fn is_split_within(aside: SetAside, count: u32, at: Size) -> Bool {
 
 fn Passes.count(edit self, instruction: Instruction) {
   match instruction {
-    :search(_) | :narrow(_) | :prefer(_) | :split(_) => @compares += 1
+    :search(_) | :narrow(_) | :prefer(_) | :split(_) | :exclude(_) => @compares += 1
     :write(_) | :erase => @writes += 1
     :keep_first | :read_next | :read_all => {}
     :jump(_) | :jump_if_any(_) | :jump_if_none(_) | :resume | :resume_within(_) => {}

@@ -155,6 +155,15 @@ test "each kind of compare reads every column of a full mask" {
   expect machine.run(encode([:search(anything), compare, :read_all])).selected == [wanted]
 }
 
+test "exclude untags the responders that match, and tags no other word" {
+  var machine = holding([1, 2, 3, 4])
+  two = Pattern { bits: 2, mask: 2 }
+  expect machine.run(encode([:search(odd), :exclude(two), :read_all]))
+    == Outcome { selected: [1], passes: Passes { compares: 2 } }
+  expect machine.run(encode([:exclude(two), :read_all, :exclude(anything), :read_all])).selected
+    == [1]
+}
+
 const four_words: List<u64> = [0x31, 0x40, 0x11, 0x20]
 
 test "max_held stops a loop of read_all before the one that wouldn't fit" {

@@ -14,15 +14,16 @@ import cursor { Cursor }
 import ./patterns { Pattern }
 
 pub type Instruction =
-  | search(Pattern)  // Tags the stored words that match, and no others.
-  | narrow(Pattern)  // Untags the responders that don't match.
-  | prefer(Pattern)  // Untags the responders that don't match, unless that's all of them.
-  | split(Pattern)   // The same, but any that it untags are set aside as a group.
-  | write(Pattern)   // Sets the masked bits of every responder.
-  | erase            // Empties every responder's slot.
-  | keep_first       // Untags every responder but the first.
-  | read_next        // Selects the first responder, if there is one, and untags it.
-  | read_all         // Selects every responder, in storage order, and leaves them tagged.
+  | search(Pattern)   // Tags the stored words that match, and no others.
+  | narrow(Pattern)   // Untags the responders that don't match.
+  | prefer(Pattern)   // Untags the responders that don't match, unless that's all of them.
+  | split(Pattern)    // The same, but any that it untags are set aside as a group.
+  | exclude(Pattern)  // Untags the responders that match.
+  | write(Pattern)    // Sets the masked bits of every responder.
+  | erase             // Empties every responder's slot.
+  | keep_first        // Untags every responder but the first.
+  | read_next         // Selects the first responder, if there is one, and untags it.
+  | read_all          // Selects every responder, in storage order, and leaves them tagged.
   | jump(i32)
   | jump_if_any(i32)  // Jumps if there's a responder.
   | jump_if_none(i32)
@@ -57,6 +58,7 @@ fn bytes_of(instruction: Instruction) -> List<u8> {
     :narrow(pattern) => with_pattern(0x02, pattern)
     :prefer(pattern) => with_pattern(0x03, pattern)
     :split(pattern) => with_pattern(0x04, pattern)
+    :exclude(pattern) => with_pattern(0x05, pattern)
     :write(pattern) => with_pattern(0x10, pattern)
     :erase => [0x11]
     :keep_first => [0x20]
@@ -151,6 +153,7 @@ fn read_instruction(edit input: Cursor) -> Instruction? fails cursor.Error {
     0x02 => :narrow(read_pattern(edit input))
     0x03 => :prefer(read_pattern(edit input))
     0x04 => :split(read_pattern(edit input))
+    0x05 => :exclude(read_pattern(edit input))
     0x10 => :write(read_pattern(edit input))
     0x11 => :erase
     0x20 => :keep_first

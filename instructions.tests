@@ -10,6 +10,7 @@ test "every instruction's bytes, worked by hand" {
     (:narrow(sample), [0x02] + sample_bytes),
     (:prefer(sample), [0x03] + sample_bytes),
     (:split(sample), [0x04] + sample_bytes),
+    (:exclude(sample), [0x05] + sample_bytes),
     (:write(sample), [0x10] + sample_bytes),
     (:erase, [0x11]),
     (:keep_first, [0x20]),

@@ -141,6 +141,7 @@ pub spec fn State.step(self, instruction: Instruction) -> State {
       tagged: preferred(@words, @tagged, pattern),
       stack: after_split(@stack, @words, @tagged, pattern, @next + 1),
     }
+    :exclude(pattern) => State { ..compared, tagged: misses(@words, @tagged, pattern) }
     :write(pattern) => State {
       ..moved,
       writes: @writes + 1,

@@ -282,6 +282,20 @@ pub simd fn Memory.narrow(edit self, pattern: Pattern) {
   if not keep_matches(edit @responders, @columns, pattern, edit unused) { @responders.clear() }
 }
 
+// Untags the responders that match.
+pub simd fn Memory.exclude(edit self, pattern: Pattern) {
+  claim never panics
+  claim terminates
+  claim @contents() == old @contents()
+  claim @tagged() == misses(@contents(), old @tagged(), pattern)
+
+  proof columns_decide(@columns, @occupied, @responders, pattern)
+  var others = List<Tags>()
+  others.reserve(@responders.size)
+  _ = keep_matches(edit @responders, @columns, pattern, edit others, saves_others: true)
+  @responders = others
+}
+
 // Untags the responders that don't match, unless that's all of them.
 pub simd fn Memory.prefer(edit self, pattern: Pattern) {
   claim never panics

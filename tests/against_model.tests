@@ -59,6 +59,7 @@ fn random_instruction(edit rng: random.Rng, pattern: Pattern) -> Instruction {
     :search(pattern),
     :narrow(pattern),
     :prefer(pattern),
+    :exclude(pattern),
     :split(pattern),
     :split(pattern),
     :resume,

@@ -91,6 +91,12 @@ pub fn Model.run(
           @narrow(pattern)
         }
       }
+      :exclude(pattern) => {
+        outcome.passes.compares += 1
+        for edit slot in @slots {
+          slot.is_tagged = slot.is_tagged and not matches(slot, pattern)
+        }
+      }
       :resume => if groups.pop() is some(group) { next = @resume(group) }
       :resume_within(count) => if groups.pop() is some(group) {
         if 1 <= at - group.split_at <= count { next = @resume(group) } else { groups.push(group) }
