@@ -36,7 +36,7 @@ demo/main.stet scores a race by adding, erasing, stepping, finding a minimum and
 
 **If you don't trust the bytes, set both limits.** `max_steps` alone doesn't limit memory, and running out of it ends the calling program. `max_held` alone doesn't stop an endless loop that stays within it.
 
-A run *holds* each record that it has selected, once for each time, and each word in each group that's set aside. A group counts at the size that it had when it was set aside, until it's resumed. Responders don't count, and every run starts at zero.
+A run *holds* each record that it has selected, once for each time, each word in each group that's set aside, and each word in each set that `keep_tags` has kept. A group counts at the size that it had when it was set aside, until it's resumed. So does a kept set until it's dropped, and an empty one counts as 1. Responders don't count, and every run starts at zero.
 
 **A held record costs at most 300 bytes.** The worst is a word that's a group by itself, which takes 88 bytes, in lists that have up to three times that room while they double. A selected record takes 8, or 24 at worst, and the words of a large group as little as a bit each. Apart from those, a run needs its decoded program, and under a byte for each slot in the machine.
 
@@ -60,8 +60,12 @@ An instruction is its opcode byte and then its operand. A *pattern* is 8 bytes o
 | 32 | `jump_if_none(distance)` | | Jumps if there's none. |
 | 33 | `resume` | | Makes the group that was set aside last the responders, and goes back to just after its `split`. With no group left, it does nothing. |
 | 34 | `resume_within(count)` | | As `resume`, but only if that group's `split` is among the `count` instructions just before this one. Otherwise it does nothing, and the group stays set aside. |
+| 40 | `keep_tags` | | Keeps the set of responders, on top of any sets that were kept earlier, and leaves them tagged. |
+| 41 | `recall_tags` | | Makes the words of the top set the responders. The set stays kept. |
+| 42 | `invert_tags` | | Makes those words of the top set that aren't tagged the responders. The set stays kept. |
+| 43 | `drop_tags` | | Drops the top set, and changes no tag. |
 
-Opcodes are in hex. `[:read_next, :jump_if_any(-1)]` steps through the responders.
+Opcodes are in hex. `[:read_next, :jump_if_any(-1)]` steps through the responders. With no set kept, 41 to 43 do nothing. Kept sets are apart from groups, never bring back a word that has been erased, and are dropped when the run ends.
 
 ## Routines
 These return lists of the instructions above, to join with your own.

@@ -4,7 +4,7 @@
 
 pub module
 
-import ./core/memory { Memory, SetAside }
+import ./core/memory { Kept, Memory, SetAside }
 import ./instructions
 import ./meaning { State }
 import ./patterns
@@ -121,8 +121,8 @@ pub fn Machine.responder_count(self) -> Int {
 
 // Runs a program until it passes its last instruction. A program can loop forever, so if you don't
 // trust it, set max_steps to the most instructions that it may run. To limit its memory, set
-// max_held to the most records that it may hold, which are those that it has selected and those in
-// groups that are set aside.
+// max_held to the most records that it may hold, which are those that it has selected, those in
+// groups that are set aside and those whose tags are kept.
 pub fn Machine.run(
   edit self,
   program: [u8],
@@ -172,11 +172,12 @@ pub fn Machine.run(
   }
 
   code = instructions.decode(program)
-  var outcome = Outcome {}, aside = SetAside.new(), at = 0, steps = 0
+  var outcome = Outcome {}, aside = SetAside.new(), kept = Kept.new(), at = 0, steps = 0
   var held = 0  // Counting takes time, so it's only done if there's a limit.
   while at < code.size {
-    invariant @state(outcome, aside, at) == start.after(code, steps)
-    invariant aside.fits(@memory) and stays_inside(@state(outcome, aside, at), code)
+    invariant @state(outcome, aside, kept, at) == start.after(code, steps)
+    invariant aside.fits(@memory) and kept.fits(@memory)
+    invariant stays_inside(@state(outcome, aside, kept, at), code)
     invariant 0 <= steps <= (max_steps else steps)
     invariant 0 <= outcome.passes.compares <= steps and 0 <= outcome.passes.writes <= steps
     invariant start.has_room(code, steps, max_held)
@@ -185,7 +186,10 @@ pub fn Machine.run(
     }
 
     // So the lists that last from one step to the next can't keep growing.
-    invariant if max_held is some(limit) { outcome.selected.size + aside.entry_count() <= limit }
+    invariant if max_held is some(limit) {
+      outcome.selected.size + aside.entry_count() + kept.entry_count() <= limit
+    }
+
     decreases (max_steps else Int.max_value()) - steps
 
     if max_steps is some(limit) and steps == limit {
@@ -193,13 +197,13 @@ pub fn Machine.run(
     }
 
     if max_held is some(limit) {
-      change = @change_in_held(code[at], at, aside)
+      change = @change_in_held(code[at], at, aside, kept)
       if change > limit - held { fail OutOfRoom { max_held: limit, so_far: outcome } }
       held += change
     }
 
     steps = steps.checked_add(1) else step_count_is_full()
-    at = @execute(code[at], at, edit outcome, edit aside)
+    at = @execute(code[at], at, edit outcome, edit aside, edit kept)
   }
 
   outcome
@@ -208,10 +212,11 @@ pub fn Machine.run(
 // Only a run without max_steps can get here, after 2^63 instructions, which would take centuries.
 fn step_count_is_full() -> never { panic("the run has more steps than an Int can count") }
 
-spec fn Machine.state(self, outcome: Outcome, aside: SetAside, at: Int) -> State {
+spec fn Machine.state(self, outcome: Outcome, aside: SetAside, kept: Kept, at: Int) -> State {
   State {
     ..@plain(),
     stack: aside.stack(),
+    kept: kept.sets(),
     next: at,
     selected: outcome.selected,
     compares: outcome.passes.compares,
@@ -230,16 +235,17 @@ fn Machine.execute(
   at: Int,
   edit outcome: Outcome,
   edit aside: SetAside,
+  edit kept: Kept,
 ) -> Int {
-  proved require aside.fits(@memory)
+  proved require aside.fits(@memory) and kept.fits(@memory)
   proved require 0 <= at < 1 << 56
   proved require outcome.passes.compares < Int.max_value()
     and outcome.passes.writes < Int.max_value()
   claim never panics
   claim terminates
-  claim aside.fits(@memory)
-  claim @state(outcome, aside, result)
-    == (old self).state(old outcome, old aside, at).step(instruction)
+  claim aside.fits(@memory) and kept.fits(@memory)
+  claim @state(outcome, aside, kept, result)
+    == (old self).state(old outcome, old aside, old kept, at).step(instruction)
 
   outcome.passes.count(instruction)
   match instruction {
@@ -262,14 +268,24 @@ fn Machine.execute(
         return after_split
       }
     }
+    :keep_tags => @memory.keep_tags(edit kept)
+    :recall_tags => @memory.recall_tags(kept)
+    :invert_tags => @memory.invert_tags(kept)
+    :drop_tags => kept.drop_last()
   }
 
   at + 1
 }
 
 // Returns how many more records the run would hold after the instruction, without carrying it out.
-fn Machine.change_in_held(self, instruction: Instruction, at: Size, aside: SetAside) -> Int {
-  spec before = @state(Outcome {}, aside, at)
+fn Machine.change_in_held(
+  self,
+  instruction: Instruction,
+  at: Size,
+  aside: SetAside,
+  kept: Kept,
+) -> Int {
+  spec before = @state(Outcome {}, aside, kept, at)
   claim never panics
   claim terminates
   claim result == before.step(instruction).held() - before.held()
@@ -280,8 +296,10 @@ fn Machine.change_in_held(self, instruction: Instruction, at: Size, aside: SetAs
     :read_all => @memory.responder_count()
     :resume => -aside.last_size()
     :resume_within(count) => if is_split_within(aside, count, at) { -aside.last_size() } else { 0 }
+    :keep_tags => max(@memory.responder_count(), 1)
+    :drop_tags => if kept.last_size() is some(size) { -max(size, 1) } else { 0 }
     :search(_) | :narrow(_) | :prefer(_) | :exclude(_) | :write(_) | :erase | :keep_first => 0
-    :jump(_) | :jump_if_any(_) | :jump_if_none(_) => 0
+    :jump(_) | :jump_if_any(_) | :jump_if_none(_) | :recall_tags | :invert_tags => 0
   }
 }
 
@@ -296,5 +314,6 @@ fn Passes.count(edit self, instruction: Instruction) {
     :write(_) | :erase => @writes += 1
     :keep_first | :read_next | :read_all => {}
     :jump(_) | :jump_if_any(_) | :jump_if_none(_) | :resume | :resume_within(_) => {}
+    :keep_tags | :recall_tags | :invert_tags | :drop_tags => {}
   }
 }

@@ -231,3 +231,56 @@ test "invalid bytes are refused before either limit is looked at" {
 
 expect "{OutOfRoom { max_held: 3, so_far: Outcome {} }}"
   == "the program would hold more records than max_held, which is 3"
+
+test "recall_tags and invert_tags use the set that was kept last, and aren't passes" {
+  var machine = holding([1, 2, 3, 4])
+  two = Pattern { bits: 2, mask: 2 }
+  start: List<Instruction> = [:search(anything), :keep_tags, :narrow(odd), :keep_tags, :search(two)]
+  cases: List<(List<Instruction>, List<u64>)> = [
+    ([:recall_tags], [1, 3]),
+    ([:invert_tags], [1]),
+    ([:invert_tags, :invert_tags], [3]),
+    ([:drop_tags], [2, 3]),
+    ([:drop_tags, :recall_tags], [1, 2, 3, 4]),
+    ([:drop_tags, :invert_tags], [1, 4]),
+  ]
+
+  for (moves, selected) in cases {
+    expect machine.run(encode(start + moves + [:read_all]))
+      == Outcome { selected, passes: Passes { compares: 3 } }
+  }
+}
+
+test "kept sets don't outlast their run, and without one the tags stay as they are" {
+  var machine = holding([1, 2])
+  _ = machine.run(encode([:search(anything), :keep_tags, :narrow(odd)]))
+  move: Instruction = each(:recall_tags, :invert_tags, :drop_tags)
+  expect machine.run(encode([move, :read_all])).selected == [1]
+}
+
+test "a word that's erased while its tag is kept doesn't come back" {
+  var machine = holding([1, 2, 3])
+  move: Instruction = each(:recall_tags, :invert_tags)
+  program = encode([:search(anything), :keep_tags, :narrow(odd), :erase, move, :read_all])
+  expect machine.run(program).selected == [2] and machine.responder_count() == 1
+}
+
+test "a kept set counts at its first size until it's dropped" {
+  var machine = holding(four_words)
+  start: List<Instruction> = [:search(anything), :keep_tags, :narrow(odd)]
+  expect machine.run(encode(start), max_held: 3) fails OutOfRoom { .. }
+  expect machine.run(encode(start + [:read_next]), max_held: 4) fails OutOfRoom { .. }
+  expect machine.run(
+    encode(start + [:erase, :drop_tags, :search(anything), :read_all, :read_all]),
+    max_held: 4,
+  ).selected == [0x40, 0x20, 0x40, 0x20]
+}
+
+test "max_held stops a loop that keeps empty sets" {
+  var machine = Machine.new()
+  expect machine.run(
+    encode([:search(anything), :keep_tags, :jump(-2)]),
+    99,
+    max_held: 5,
+  ) fails OutOfRoom { so_far, .. } and so_far.passes.compares == 6
+}

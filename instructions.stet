@@ -32,6 +32,12 @@ pub type Instruction =
   | resume
   // The same, but only if that group's split is among this many instructions just before this one.
   | resume_within(u32)
+  // Keeps a set of the responders, on top of any earlier ones, and leaves them tagged. The next
+  // three use the top set, and do nothing if there's none. Sets are dropped when the run ends.
+  | keep_tags
+  | recall_tags  // Makes its words the responders.
+  | invert_tags  // Makes those of its words that aren't tagged the responders.
+  | drop_tags    // Drops it, and changes no tag.
 
 pub type Problem = unknown_opcode | truncated | jump_out_of_range
 
@@ -69,6 +75,10 @@ fn bytes_of(instruction: Instruction) -> List<u8> {
     :jump_if_none(distance) => with_number(0x32, u32.wrap(distance))
     :resume => [0x33]
     :resume_within(count) => with_number(0x34, count)
+    :keep_tags => [0x40]
+    :recall_tags => [0x41]
+    :invert_tags => [0x42]
+    :drop_tags => [0x43]
   }
 }
 
@@ -164,6 +174,10 @@ fn read_instruction(edit input: Cursor) -> Instruction? fails cursor.Error {
     0x32 => :jump_if_none(i32.wrap(input.le32()))
     0x33 => :resume
     0x34 => :resume_within(input.le32())
+    0x40 => :keep_tags
+    0x41 => :recall_tags
+    0x42 => :invert_tags
+    0x43 => :drop_tags
     else => none
   }
 }

@@ -21,6 +21,10 @@ test "every instruction's bytes, worked by hand" {
     (:jump_if_none(1), [0x32, 1, 0, 0, 0]),
     (:resume, [0x33]),
     (:resume_within(0x8000_0102), [0x34, 2, 1, 0, 0x80]),
+    (:keep_tags, [0x40]),
+    (:recall_tags, [0x41]),
+    (:invert_tags, [0x42]),
+    (:drop_tags, [0x43]),
   ]
 
   for (instruction, bytes) in cases {

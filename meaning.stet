@@ -56,6 +56,11 @@ pub spec fn stored(words: [u64?], slots: [Int]) -> List<Int> {
   slots.filter(slot => word_in(words, slot) is not none)
 }
 
+// The slots that aren't among the others.
+pub spec fn all_but(slots: [Int], others: [Int]) -> List<Int> {
+  slots.filter(slot => not others.has(slot))
+}
+
 // The words in some slots, none of which is empty.
 pub spec fn words_in(words: [u64?], slots: [Int]) -> List<u64> {
   slots.map(slot => word_in(words, slot) else 0)
@@ -119,6 +124,7 @@ pub spec data State {
   words: List<u64?>,
   tagged: List<Int>,
   stack: List<Waiting> = [],
+  kept: List<List<Int>> = [],
   next: Int = 0,
   selected: List<u64> = [],
   compares: Int = 0,
@@ -174,6 +180,18 @@ pub spec fn State.step(self, instruction: Instruction) -> State {
     } else {
       moved
     }
+    :keep_tags => State { ..moved, kept: @kept + [@tagged] }
+    :recall_tags => if @kept.last() is some(top) {
+      State { ..moved, tagged: stored(@words, top) }
+    } else {
+      moved
+    }
+    :invert_tags => if @kept.last() is some(top) {
+      State { ..moved, tagged: all_but(stored(@words, top), @tagged) }
+    } else {
+      moved
+    }
+    :drop_tags => State { ..moved, kept: @kept[..max(@kept.size - 1, 0)] }
   }
 }
 
@@ -197,8 +215,11 @@ pub spec fn State.after(self, program: [Instruction], steps: Int) -> State {
 
 pub spec fn words_waiting(stack: [Waiting]) -> Int { stack.sum(group => group.slots.size) }
 
-// A run holds each record that it has selected, and each word of each group that's waiting.
-pub spec fn State.held(self) -> Int { @selected.size + words_waiting(@stack) }
+// A set with no words still takes room.
+pub spec fn words_kept(sets: [List<Int>]) -> Int { sets.sum(slots => max(slots.size, 1)) }
+
+// A run holds each record that it has selected, and each word of each group and each kept set.
+pub spec fn State.held(self) -> Int { @selected.size + words_waiting(@stack) + words_kept(@kept) }
 
 // True if there's no limit, or the run holds no more than that at any point in these steps.
 pub spec fn State.has_room(self, program: [Instruction], steps: Int, max_held: Size?) -> Bool {
@@ -223,6 +244,7 @@ pub spec fn State.followed_by(self, run: State) -> State {
     words: run.words,
     tagged: run.tagged,
     stack: @stack + run.stack.map(group => Waiting { ..group, label: @next + group.label }),
+    kept: @kept + run.kept,
     next: @next + run.next,
     selected: @selected + run.selected,
     compares: @compares + run.compares,
@@ -231,7 +253,8 @@ pub spec fn State.followed_by(self, run: State) -> State {
 }
 
 // If the routine stands next, then until its end the program does just what the routine would in a
-// run of its own. It stays inside the routine, and ends it with the groups that it had before.
+// run of its own. It stays inside the routine, and ends it with the groups and the kept sets that
+// it had before.
 pub spec fn State.runs_as_if_alone(
   self,
   program: [Instruction],
@@ -243,7 +266,7 @@ pub spec fn State.runs_as_if_alone(
   alone = @afresh().after(routine, steps)
   @after(program, steps) == @followed_by(alone)
     and 0 <= alone.next <= routine.size
-    and (alone.next < routine.size or alone.stack == [])
+    and (alone.next < routine.size or (alone.stack == [] and alone.kept == []))
 }
 
 // ## What the routines work out

@@ -42,6 +42,10 @@ pub type SetAside { tags: List<Tags>, groups: List<Group> }
 // A group's tags run from its start to the next group's.
 type Group { start: Size, label: Int }
 
+// A stack of copies of the tags.
+pub type Kept { lists: List<List<Tags>> }
+  claim every list in @lists { is_descending(list) }
+
 spec fn is_full_before(occupied: [Line], end: Int) -> Bool {
   end <= occupied.size and every block in 0..end { size_of(occupied[block]) == block_slots }
 }
@@ -113,6 +117,39 @@ pub fn SetAside.last_size(self) -> Int {
   group = @groups.last() else return 0
   count_tagged(@tags[group.start..])
 }
+
+// True if the sets name only blocks that the memory has.
+pub spec fn Kept.fits(self, memory: Memory) -> Bool {
+  every list in @lists {
+    every tags in list { tags.block < memory.occupied.size }
+  }
+}
+
+// The numbers of each set's slots, with the latest set last.
+pub spec fn Kept.sets(self) -> List<List<Int>> { @lists.map(list => slots_of(list)) }
+
+// The length of all the lists together, with one entry for an empty list.
+pub spec fn Kept.entry_count(self) -> Int {
+  claim result <= meaning.words_kept(@sets())
+
+  @lists.sum(list => max(list.size, 1))
+}
+
+pub fn Kept.new() -> Kept {
+  claim result.sets() == []
+
+  Kept { lists: [] }
+}
+
+// Returns how many words the last set had when it was kept.
+pub fn Kept.last_size(self) -> Int? {
+  claim never panics
+  claim result == @sets().last()?.size
+
+  count_tagged(try @lists.last())
+}
+
+pub fn Kept.drop_last(edit self) { _ = @lists.pop() }
 
 pub fn Memory.new() -> Memory {
   claim result.contents() == [] and result.tagged() == []
@@ -394,6 +431,61 @@ pub simd fn Memory.resume(edit self, edit aside: SetAside) -> Int? {
 
   aside.tags.truncate(group.start)
   group.label
+}
+
+pub fn Memory.keep_tags(self, edit kept: Kept) {
+  proved require kept.fits(self)
+  claim kept.fits(self)
+  claim never panics
+  claim kept.sets() == (old kept).sets() + [@tagged()]
+
+  kept.lists.push(copy @responders)
+}
+
+// Makes the words of the last set the responders, if there is one.
+pub fn Memory.recall_tags(edit self, kept: Kept) {
+  proved require kept.fits(self)
+  claim never panics
+  claim terminates
+  claim @contents() == old @contents()
+  claim @tagged()
+    == if kept.sets().last() is some(top) { stored(@contents(), top) } else { old @tagged() }
+
+  if kept.lists.is_empty() { return }
+  @responders.clear()
+  @invert_tags(kept)
+}
+
+// Makes those words of the last set that aren't tagged the responders, if there is one.
+pub simd fn Memory.invert_tags(edit self, kept: Kept) {
+  proved require kept.fits(self)
+  claim never panics
+  claim terminates
+  claim @contents() == old @contents()
+  claim @tagged()
+    == if kept.sets().last() is some(top) {
+      meaning.all_but(stored(@contents(), top), old @tagged())
+    } else {
+      old @tagged()
+    }
+
+  members = kept.lists.last() else return
+  var untagged = List<Tags>(), next: Size = 0
+  untagged.reserve(members.size)
+  for tags in members {
+    // Some may have been erased since they were kept.
+    var slots = blocks.intersection(tags.slots, @occupied[tags.block])
+
+    // Both lists are in descending order of block.
+    while next < @responders.size and @responders[next].block > tags.block { next += 1 }
+    if next < @responders.size and @responders[next].block == tags.block {
+      slots = blocks.without(slots, @responders[next].slots)
+    }
+
+    if not blocks.is_empty(slots) { untagged.push(Tags { block: tags.block, slots }) }
+  }
+
+  @responders = untagged
 }
 
 // Untags the responders that don't match, and returns true. If none match, it leaves them all and

@@ -74,6 +74,12 @@ fn random_instruction(edit rng: random.Rng, pattern: Pattern) -> Instruction {
     :jump(distance),
     :jump_if_any(distance),
     :jump_if_none(distance),
+    :keep_tags,
+    :keep_tags,
+    :recall_tags,
+    :invert_tags,
+    :invert_tags,
+    :drop_tags,
   ]
 
   choices[rng.below(choices.size)]
@@ -114,6 +120,24 @@ test "so do programs on words that are nearly alike" (seed: u64) {
 
     expect_same_run(edit machine, edit model, with_jumps_inside(program))
   }
+}
+
+// A mask of one bit picks words from every block, and a random word's mask from one or none. These
+// words are their slots' numbers, so a kept set and the responders can each lack any of the blocks.
+test "so do programs that keep the tags of just some blocks" (seed: u64) {
+  var rng = random.new(seed), machine = Machine.new(), model = Model.new()
+  records = List.filled_by(2100, n => u64(n))
+  machine.load(records)
+  model.load(records)
+
+  var program = List<Instruction>()
+  for _ in 0..4 {
+    patterns = List.filled_by(3, _ => Pattern { bits: rng.next(), mask: rng.next() & 0x601 })
+    program += [:search(patterns[0]), :keep_tags, :search(patterns[1])]
+    program += [random_instruction(edit rng, patterns[2]), :invert_tags, :read_all]
+  }
+
+  expect_same_run(edit machine, edit model, with_jumps_inside(program))
 }
 
 // Each machine runs several programs, so some begin where another ran out of room.

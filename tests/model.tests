@@ -44,7 +44,8 @@ fn Model.resume(edit self, group: Group) -> Int {
 }
 
 // Returns the outcome so far, and why the run stopped. `routines` has the end of each routine in
-// the program, by its start. A routine runs with no groups but its own, as it would by itself.
+// the program, by its start. A routine runs with no groups or kept sets but its own, as it would
+// by itself.
 pub fn Model.run(
   edit self,
   program: [Instruction],
@@ -54,15 +55,18 @@ pub fn Model.run(
 ) -> (Outcome, Stop) {
   var outcome = Outcome {}, next = 0, groups = List<Group>()
   var routine_end: Int? = none, hidden = List<Group>()
+  var kept = List<List<Bool>>(), hidden_kept = List<List<Bool>>()
   for _ in 0..max_steps {
     if next == program.size { break }
     if next == routine_end {
       groups = replace(edit hidden, [])
+      kept = replace(edit hidden_kept, [])
       routine_end = none
     }
 
     if routines.get(next) is some(end) {
       hidden = replace(edit groups, [])
+      hidden_kept = replace(edit kept, [])
       routine_end = end
     }
 
@@ -124,11 +128,22 @@ pub fn Model.run(
       :jump(distance) => next = at + distance
       :jump_if_any(distance) => if first is not none { next = at + distance }
       :jump_if_none(distance) => if first is none { next = at + distance }
+      :keep_tags => kept.push(@slots.map(slot => slot.is_tagged))
+      :recall_tags => if kept.last() is some(members) {
+        for index, edit slot in @slots { slot.is_tagged = members[index] and slot.word is not none }
+      }
+      :invert_tags => if kept.last() is some(members) {
+        for index, edit slot in @slots {
+          slot.is_tagged = members[index] and slot.word is not none and not slot.is_tagged
+        }
+      }
+      :drop_tags => _ = kept.pop()
     }
 
     // An instruction that took too much room is undone.
     waiting = (hidden + groups).sum(group => group.members.count(is_member => is_member))
-    if max_held is some(limit) and outcome.selected.size + waiting > limit {
+    in_sets = (hidden_kept + kept).sum(members => max(members.count(is_member => is_member), 1))
+    if max_held is some(limit) and outcome.selected.size + waiting + in_sets > limit {
       @slots = before.0
       return (before.1, :out_of_room)
     }
