@@ -38,7 +38,7 @@ demo/main.stet scores a race by adding, erasing, stepping, finding a minimum and
 
 A run *holds* each record that it has selected, once for each time, each word in each group that's set aside, and each word in each set that `keep_tags` has kept. A group counts at the size that it had when it was set aside, until it's resumed. So does a kept set until it's dropped, and an empty one counts as 1. Responders don't count, and every run starts at zero.
 
-**A held record costs at most 300 bytes.** The worst is a word that's a group by itself, which takes 88 bytes, in lists that have up to three times that room while they double. A selected record takes 8, or 24 at worst, and the words of a large group as little as a bit each. Apart from those, a run needs its decoded program, and under a byte for each slot in the machine.
+**A held record costs at most 300 bytes.** The worst is a word that's a group by itself, which takes 88 bytes, in lists that have up to three times that room while they double. A kept set of one word takes about 110. A selected record takes 8, or 24 at worst, and the words of a large group or set as little as a bit each. The groups' lists keep their room once they've grown, so if a program both splits and keeps tags, allow 350 bytes for each record of `max_held`. Apart from those, a run needs its decoded program, and under a byte for each slot in the machine.
 
 ## Instructions
 An instruction is its opcode byte and then its operand. A *pattern* is 8 bytes of bits and then 8 of mask, and bits outside the mask are ignored. A *distance* is a signed 4-byte count of instructions from the jump itself, and may reach just past the last one, which ends the run. A *count* is 4 bytes, unsigned. Numbers are little-endian. Empty slots never match.

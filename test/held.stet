@@ -12,8 +12,9 @@ const odd = Pattern { bits: 1, mask: 1 }
 const reading_loop: List<Instruction> = [:search(anything), :read_all, :jump_if_any(-1)]
 const splitting_loop: List<Instruction> = [:search(anything), :split(odd), :jump(-2)]
 
-// README.md gives this figure.
+// README.md gives these figures.
 const bytes_per_record = 300
+const bytes_with_both = 350
 
 data Report { had_room: Bool, selected: Size, compares: Int }
 data WrongAnswer { job: Text, found: Report }
@@ -42,6 +43,16 @@ fn check(
   })
 
   if found != expected { fail WrongAnswer { job, found } }
+}
+
+// On the words 0 and 1, this sets aside `count` groups of one word, counting them in the odd word.
+// Then it resumes them all, and keeps sets of one word without end.
+fn groups_then_sets(count: u64) -> List<Instruction> {
+  counter = Field { start: 8, width: count.bit_width() }
+  counting = routines.add(Field { start: 0, width: 1 }, counter, 1)
+  var program: List<Instruction> = [:search(anything), :split(odd), :narrow(odd)]
+  program += [:jump_if_none(i32(counting.size + 3))] + counting + [:search(counter.holding(count))]
+  program + [:jump_if_none(i32(-program.size)), :resume, :search(odd), :keep_tags, :jump(-1)]
 }
 
 fn main() {
@@ -73,4 +84,31 @@ fn main() {
     selected: 0,
     compares: 2 * max_held + 1,
   })
+
+  keeping_loop: List<Instruction> = [:search(anything), :keep_tags, :jump(-2)]
+  check("keep_tags", word_count, keeping_loop, 4_000_000, cap, Report {
+    had_room: false,
+    selected: 0,
+    compares: 4,
+  })
+
+  for words in 0..2 {
+    check("sets of {words}", words, keeping_loop, max_held, bytes_per_record * max_held, Report {
+      had_room: false,
+      selected: 0,
+      compares: max_held + 1,
+    })
+  }
+
+  // The groups' lists keep their room. Each group takes 41 compares, and one more once it's
+  // resumed.
+  count = (1 << 16) + 1
+  check(
+    "groups, then sets",
+    2,
+    groups_then_sets(u64(count)),
+    count,
+    bytes_with_both * count,
+    Report { had_room: false, selected: 0, compares: 42 * count + 1 },
+  )
 }
