@@ -75,8 +75,9 @@ These return lists of the instructions above, to join with your own.
 | `minimum(field)`, `maximum(field)` | Leaves tagged the responders with the least or greatest number, including ties. | A compare for each bit |
 | `sort(field)` | Selects the responders in ascending order, with ties in storage order. | A compare for each distinct prefix of the numbers, short of the whole field |
 | `add(addend, total, carry, among)` | Adds one field to another in every word that matches `among`, or in all of them. In those words, bit `carry` is left set just where the sum overflowed, and in the others it keeps its value. It fails if any of the four share a bit, or the addend is wider than the total. | For two fields of w bits, 4w + 1 compares and as many writes |
+| `add_in_responders(addend, total, carry)` | The same addition, in the responders. It leaves just those words tagged, however their totals change. | The same as `add` |
 
-A routine does the same wherever you put it, and leaves your groups set aside. So `[:split(pattern)] + sort(field)` sorts just the responders that the `split` leaves, and a `resume` after it goes back to sort the others.
+A routine does the same wherever you put it, and leaves your groups and kept sets as they were. So `[:split(pattern)] + sort(field)` sorts just the responders that the `split` leaves, and a `resume` after it goes back to sort the others.
 
 ## Speed
 Words are stored as 64 bit columns. A pass reads only the columns in its mask, 512 words at a time, and only a `search` visits blocks that have no responders. test/million.stet measured these on 1,048,576 random words, on one core of a Xeon with AVX-512.

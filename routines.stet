@@ -139,6 +139,19 @@ pub fn add(addend: Field, total: Field, carry: Bit, among: Pattern = anything) -
   program
 }
 
+// The same addition, in the responders. It leaves just those words tagged, and takes the same
+// passes. It keeps one set of tags until its end.
+pub fn add_in_responders(addend: Field, total: Field, carry: Bit) -> List<Instruction>
+    fails InvalidLayout {
+  rules = add(addend, total, carry).flat_map(instruction => among_kept(instruction))
+  [:keep_tags] + rules + [:recall_tags, :drop_tags]
+}
+
+// Has a search look at just the words of the top kept set.
+fn among_kept(instruction: Instruction) -> List<Instruction> {
+  if instruction is :search(pattern) { [:recall_tags, :narrow(pattern)] } else { [instruction] }
+}
+
 fn any_overlap(masks: [u64]) -> Bool {
   claim result == not every bit in 0..64 { uses_of(masks, bit) <= 1 }
 

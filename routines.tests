@@ -80,12 +80,24 @@ fn expect_sums(records: [u64], addend: Field, total: Field, carry: Bit, among: P
   expect outcome == Outcome { passes: Passes { compares: passes, writes: passes } }
 
   limit = u64(1) << total.width
-  expect machine.records() == records.map(word => {
+  sums = records.map(word => {
     if (word ^ among.bits) & among.mask != 0 { return word }
     sum = addend.get(word) + total.get(word)
     others = word & ~(total.mask() | u64(1) << carry)
     others | total.pack(sum % limit) | (sum / limit) << carry
   })
+
+  expect machine.records() == sums
+
+  // The other form does the same to the responders of a search, and leaves them tagged.
+  var other = holding(records)
+  program = [:search(among)] + add_in_responders(addend, total, carry) + [:read_all]
+  expect other.run(encode(program)) == Outcome {
+    selected: sums.filter(word => (word ^ among.bits) & among.mask == 0),
+    passes: Passes { compares: 1 + passes, writes: passes },
+  }
+
+  expect other.records() == sums
 }
 
 test "every sum of two small numbers, whatever the carry bit held" {
@@ -120,6 +132,18 @@ test "a layout that would give wrong sums is refused" {
   expect add(low, high, each(0, 3, 4, 7)) fails :overlap
   expect add(low, high, 8, Pattern { bits: 0, mask: each(0x001, 0x010, 0x100) }) fails :overlap
   expect add(Field { start: 9, width: 5 }, high, 8) fails :addend_too_wide
+  expect add_in_responders(low, Field { start: 3, width: 4 }, 8) fails :overlap
+  expect add_in_responders(low, high, each(0, 3, 4, 7)) fails :overlap
+  expect add_in_responders(Field { start: 9, width: 5 }, high, 8) fails :addend_too_wide
+}
+
+test "the responders may be chosen by their total, and need room for one set" {
+  var machine = holding([0x11, 0x21, 0x1f])
+  addition = add_in_responders(Field { start: 0, width: 4 }, high_digit, 8)
+  program = encode([:search(high_digit.holding(1))] + addition + [:read_all])
+  expect machine.run(program, max_held: 1) fails OutOfRoom { .. }
+  expect machine.run(program, max_held: 2).selected == [0x21, 0x10f]
+  expect machine.records() == [0x21, 0x21, 0x10f]
 }
 
 test "routines that are joined do what they do in separate runs" (seed: u64) {
@@ -142,6 +166,7 @@ test "routines that are joined do what they do in separate runs" (seed: u64) {
       sort(key),
       sort(key),
       add(Field { start: 16, width: key.width }, key, 24),
+      add_in_responders(Field { start: 16, width: key.width }, key, 24),
     ]
 
     piece = pieces[rng.below(pieces.size)]

@@ -163,10 +163,11 @@ test "a run stops just where it would hold more than max_held" (seed: u64) {
 
 fn random_routine(edit rng: random.Rng) -> List<Instruction> {
   key = Field { start: rng.below(4), width: 1 + rng.below(3) }
-  match rng.below(6) {
+  match rng.below(7) {
     0 => routines.minimum(key)
     1 => routines.maximum(key)
     2 => routines.add(Field { start: 8, width: 1 }, key, 9)
+    3 => routines.add_in_responders(Field { start: 8, width: 1 }, key, 9)
     else => routines.sort(key)
   }
 }
