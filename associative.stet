@@ -4,6 +4,7 @@
 
 pub module
 
+import ./conditions
 import ./core/memory { Kept, Memory, SetAside }
 import ./instructions
 import ./meaning { State }
@@ -11,6 +12,7 @@ import ./patterns
 
 pub type Pattern = patterns.Pattern
 pub type Field = patterns.Field
+pub type Condition = conditions.Condition
 pub type Instruction = instructions.Instruction
 pub type InvalidProgram = instructions.InvalidProgram
 pub type Problem = instructions.Problem

@@ -5,7 +5,7 @@ pub module
 
 part proofs/extremes, proofs/sorting, proofs/adding, proofs/joining
 
-import ./associative { Field, Instruction, Pattern, anything }
+import ./associative { Condition, Field, Instruction, Pattern, anything }
 import ./meaning {
   State, is_match, matches, misses, number_in, preferred, prefix, word_in, words_in,
 }
@@ -171,4 +171,35 @@ fn with_bit(pattern: Pattern, bit: u64, is_set: Bool) -> Pattern {
     bits: if is_set { pattern.bits | bit } else { pattern.bits & ~bit },
     mask: pattern.mask | bit,
   }
+}
+
+// Leaves tagged just those responders that meet the condition. It changes no word and selects
+// nothing, and its compares depend on the condition alone.
+pub fn choose(condition: Condition) -> List<Instruction> {
+  var program = List<Instruction>()
+  append_test(edit program, condition, true)
+  program
+}
+
+// Appends what leaves tagged the responders for which the condition has the wanted answer. So a
+// `not` takes no instruction and no room.
+fn append_test(edit program: List<Instruction>, condition: Condition, wanted: Bool) {
+  match condition {
+    :pattern(pattern) => program.push(if wanted { :narrow(pattern) } else { :exclude(pattern) })
+    :all(parts) => append_tests(edit program, parts, true, is_inverted: not wanted)
+    :any(parts) => append_tests(edit program, parts, false, is_inverted: wanted)
+    :not(inner) => append_test(edit program, inner, not wanted)
+  }
+}
+
+// The same for the responders for which every part has the wanted answer, or else for the others.
+fn append_tests(
+  edit program: List<Instruction>,
+  parts: [Condition],
+  wanted: Bool,
+  is_inverted: Bool,
+) {
+  if is_inverted { program.push(:keep_tags) }
+  for part in parts { append_test(edit program, part, wanted) }
+  if is_inverted { program.extend([:invert_tags, :drop_tags]) }
 }

@@ -1,7 +1,7 @@
 import associative { Field, Instruction, Machine, OutOfRoom, OutOfSteps, Pattern, anything, encode }
 import random
 import associative/routines
-import ./helpers { random_words, with_jumps_inside }
+import ./helpers { random_condition, random_words, with_jumps_inside }
 import ./model { Model }
 
 fn expect_same_run(
@@ -163,11 +163,12 @@ test "a run stops just where it would hold more than max_held" (seed: u64) {
 
 fn random_routine(edit rng: random.Rng) -> List<Instruction> {
   key = Field { start: rng.below(4), width: 1 + rng.below(3) }
-  match rng.below(7) {
+  match rng.below(9) {
     0 => routines.minimum(key)
     1 => routines.maximum(key)
     2 => routines.add(Field { start: 8, width: 1 }, key, 9)
     3 => routines.add_in_responders(Field { start: 8, width: 1 }, key, 9)
+    4 | 5 => routines.choose(random_condition(edit rng, 2))
     else => routines.sort(key)
   }
 }
@@ -189,7 +190,7 @@ test "a routine does what it does by itself, among any other instructions" (seed
         0 => {
           start = program.size
           program += random_routine(edit rng)
-          routine_ends[start] = program.size
+          if program.size > start { routine_ends[start] = program.size }
         }
         1 => program.push(:split(pattern))
         else => program.push(random_instruction(edit rng, pattern))

@@ -1,7 +1,7 @@
 // A plain machine, written from SPEC.md and the README's table of instructions. It keeps a list of
 // slots and looks at them one at a time, and calls none of the package's code.
 
-import associative { Instruction, Outcome, Pattern }
+import associative { Condition, Instruction, Outcome, Pattern }
 
 type Slot { word: u64?, is_tagged: Bool = false }
 type Group { members: List<Bool>, split_at: Int }
@@ -150,4 +150,32 @@ pub fn Model.run(
   }
 
   (outcome, if next == program.size { :ended } else { :out_of_steps })
+}
+
+// ## Conditions
+
+pub fn is_true(condition: Condition, word: u64) -> Bool {
+  match condition {
+    :pattern(pattern) => matches(Slot { word }, pattern)
+    :all(parts) => parts.all(part => is_true(part, word))
+    :any(parts) => parts.any(part => is_true(part, word))
+    :not(inner) => not is_true(inner, word)
+  }
+}
+
+pub fn compares(condition: Condition) -> Int {
+  match condition {
+    :pattern(_) => 1
+    :all(parts) | :any(parts) => parts.sum(part => compares(part))
+    :not(inner) => compares(inner)
+  }
+}
+
+// How deeply its lists nest.
+pub fn depth(condition: Condition) -> Int {
+  match condition {
+    :all(parts) | :any(parts) => 1 + (parts.map(part => depth(part)).max() else 0)
+    :not(inner) => depth(inner)
+    else => 0
+  }
 }
