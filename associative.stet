@@ -12,6 +12,7 @@ import ./patterns
 
 pub type Pattern = patterns.Pattern
 pub type Field = patterns.Field
+pub type Comparison = conditions.Comparison
 pub type Condition = conditions.Condition
 pub type Instruction = instructions.Instruction
 pub type InvalidProgram = instructions.InvalidProgram

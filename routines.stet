@@ -5,7 +5,7 @@ pub module
 
 part proofs/extremes, proofs/sorting, proofs/adding, proofs/joining
 
-import ./associative { Condition, Field, Instruction, Pattern, anything }
+import ./associative { Comparison, Condition, Field, Instruction, Pattern, anything }
 import ./meaning {
   State, is_match, matches, misses, number_in, preferred, prefix, word_in, words_in,
 }
@@ -186,6 +186,10 @@ pub fn choose(condition: Condition) -> List<Instruction> {
 fn append_test(edit program: List<Instruction>, condition: Condition, wanted: Bool) {
   match condition {
     :pattern(pattern) => program.push(if wanted { :narrow(pattern) } else { :exclude(pattern) })
+    :number(field, comparison, number) => {
+      program.extend(against_number(field, verdicts(comparison, wanted), number))
+    }
+    :range(field, low, high) => program.extend(in_range(field, low, high, wanted))
     :all(parts) => append_tests(edit program, parts, true, is_inverted: not wanted)
     :any(parts) => append_tests(edit program, parts, false, is_inverted: wanted)
     :not(inner) => append_test(edit program, inner, not wanted)
@@ -202,4 +206,49 @@ fn append_tests(
   if is_inverted { program.push(:keep_tags) }
   for part in parts { append_test(edit program, part, wanted) }
   if is_inverted { program.extend([:invert_tags, :drop_tags]) }
+}
+
+// Whether a word stays tagged, if its left side is less than its right, equal or greater.
+data Verdicts { less: Bool, equal: Bool, greater: Bool }
+
+fn verdicts(comparison: Comparison, wanted: Bool) -> Verdicts {
+  Verdicts {
+    less: comparison.if_less == wanted,
+    equal: comparison.if_equal == wanted,
+    greater: comparison.if_greater == wanted,
+  }
+}
+
+// Every responder starts with the verdict for equal numbers. Then each bit, from the lowest up,
+// gives a new verdict to the words that differ there, so the highest such bit has the last say.
+fn against_number(field: Field, verdicts: Verdicts, number: u64) -> List<Instruction> {
+  if number.bit_width() > field.width { return keep_and_mark_all(verdicts.less) + [:drop_tags] }
+
+  var program = keep_and_mark_all(verdicts.equal)
+  for place in 0..field.width {
+    bit = u64(1) << (field.start + place)
+    program += if (number >> place) & 1 == 1 {
+      mark(Pattern { bits: 0, mask: bit }, verdicts.less)
+    } else {
+      mark(Pattern { bits: bit, mask: bit }, verdicts.greater)
+    }
+  }
+
+  program + [:drop_tags]
+}
+
+fn in_range(field: Field, low: u64, high: u64, wanted: Bool) -> List<Instruction> {
+  inside = against_number(field, verdicts(:at_least, true), low)
+    + against_number(field, verdicts(:at_most, true), high)
+  if wanted { inside } else { [:keep_tags] + inside + [:invert_tags, :drop_tags] }
+}
+
+// Keeps the responders' tags, and then leaves all of those words tagged, or none.
+fn keep_and_mark_all(is_tagged: Bool) -> List<Instruction> {
+  if is_tagged { [:keep_tags] } else { [:keep_tags, :invert_tags] }
+}
+
+// Tags or untags those words of the top kept set that match, in one compare.
+fn mark(pattern: Pattern, is_tagged: Bool) -> List<Instruction> {
+  if is_tagged { [:invert_tags, :exclude(pattern), :invert_tags] } else { [:exclude(pattern)] }
 }

@@ -1,12 +1,30 @@
 import associative {
-  Condition, Instruction, Machine, OutOfRoom, Outcome, Passes, Pattern, anything, encode,
+  Comparison, Condition, Field, Instruction, Machine, Outcome, Passes, Pattern, anything, encode,
 }
 import random
-import associative/routines { choose }
+import associative/routines { add_in_responders, choose }
 import ./helpers { random_condition, random_words }
 import ./model
 
 const odd = Pattern { bits: 1, mask: 1 }
+const whole_word = Field { start: 0, width: 64 }
+const price = Field { start: 0, width: 16 }
+const stock = Field { start: 16, width: 8 }
+const level = Field { start: 24, width: 4 }
+const fee = Field { start: 28, width: 8 }
+
+fn item(values: [u64; 4]) -> u64 {
+  price.pack(values[0]) | stock.pack(values[1]) | level.pack(values[2]) | fee.pack(values[3])
+}
+
+const a = item([999, 3, 5, 1])
+const b = item([1000, 16, 15, 200])
+const c = item([4999, 0, 0, 1])
+const d = item([5000, 7, 7, 9])
+const e = item([65535, 2, 9, 2])
+const f = item([2500, 4, 12, 0])
+const items: List<u64> = [a, b, c, d, e, f]
+const mid: Condition = :range(price, 1000, 4999)
 
 fn holding(records: [u64]) -> Machine {
   var machine = Machine.new()
@@ -54,4 +72,111 @@ test "any condition agrees with ordinary arithmetic, in its stated passes and ro
       == responders.filter(word => model.is_true(condition, word))
     expect machine.records() == records
   }
+}
+
+fn expect_arithmetic(records: [u64], condition: Condition) {
+  for asked in [condition, :not(condition)] {
+    expect chosen(records, asked) == Outcome {
+      selected: records.filter(word => model.is_true(asked, word)),
+      passes: Passes { compares: 1 + model.compares(asked) },
+    }
+  }
+}
+
+const small_words = List.filled_by(64, n => u64(n))
+
+test "every small field against every number and range near it" {
+  field = Field { start: 1, width: each(1..=3) }
+  for number in 0..10 {
+    for comparison in Comparison.all {
+      expect_arithmetic(small_words, :number(field, comparison, u64(number)))
+    }
+
+    for high in 0..10 {
+      expect_arithmetic(small_words, :range(field, u64(number), u64(high)))
+    }
+  }
+}
+
+test "any one bit of a wide field can decide" (number: u64, comparison: Comparison) {
+  neighbors = List.filled_by(64, bit => number ^ (u64(1) << bit))
+  expect_arithmetic(neighbors + [number], :number(whole_word, comparison, number))
+}
+
+test "a range takes the same compares on any machine, and may be empty" {
+  passes = Passes { compares: 33 }
+  expect chosen(items, mid) == Outcome { selected: [b, c, f], passes }
+  expect chosen([], mid) == Outcome { passes }
+  expect chosen(items, :range(price, 4999, 1000)).selected == []
+}
+
+test "a number may be too large for its field" {
+  expect chosen(items, :number(price, :less, 70000)).selected == items
+  expect chosen(items, :number(price, :equal, 66536)).selected == []
+}
+
+expect chosen(items, :not(mid), odd).selected == [a, e]
+
+test "an erased word meets no condition" {
+  var machine = holding(items)
+  _ = machine.run(encode([:search(whole_word.holding(c)), :erase]))
+  cases: List<(Condition, List<u64>)> = [
+    (:number(price, :unequal, 1000), [a, d, e, f]),
+    (:all([]), [a, b, d, e, f]),
+    (:any([]), []),
+  ]
+
+  for (condition, selected) in cases {
+    expect machine.run(encode([:search(anything)] + choose(condition) + [:read_all])).selected
+      == selected
+  }
+}
+
+test "numbers are unsigned, up to 64 bits" {
+  top: u64 = 1 << 63
+  words: List<u64> = [0, top - 1, top, u64.max_value()]
+  expect chosen(words, :number(whole_word, :greater, top - 1)).selected == words[2..]
+  expect chosen(words, :number(whole_word, :at_most, u64.max_value())).selected == words
+  expect chosen(words, :number(whole_word, :less, 0)).selected == []
+}
+
+test "a condition on the total can choose the words to add in" {
+  var machine = holding(items)
+  choice = choose(:any([mid, :number(price, :greater, 60000)]))
+  outcome = machine.run(
+    encode([:search(anything)] + choice + add_in_responders(fee, price, 36) + [:read_all])
+  )
+  sums: List<u64> = [
+    item([1200, 16, 15, 200]),
+    item([5000, 0, 0, 1]),
+    item([1, 2, 9, 2]) | 1 << 36,
+    f,
+  ]
+  expect outcome.selected == sums and outcome.passes.writes == 49
+  expect machine.records() == [a, sums[0], sums[1], d, sums[2], f]
+  expect add_in_responders(fee, price, 30) fails :overlap
+}
+
+test "a condition can be applied to each group" {
+  var machine = holding(items)
+  start: List<Instruction> = [:search(anything), :split(odd)]
+  program = start + choose(:number(price, :at_least, 1000)) + [:read_all, :resume]
+  expect machine.run(encode(program)).selected == [c, e, b, d, f]
+}
+
+test "conditions nest 1,000 deep" {
+  var negated = copy mid, listed = copy mid
+  for depth in 1..=1000 {
+    negated = :not(negated)
+    listed = if depth % 2 == 0 {
+      :all([:pattern(anything), listed])
+    } else {
+      :any([listed, :any([])])
+    }
+
+    if depth == 999 { expect chosen(items, negated).selected == [a, d, e] }
+  }
+
+  expect chosen(items, negated).selected == [b, c, f]
+  expect chosen(items, listed).selected == [b, c, f]
 }

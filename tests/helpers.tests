@@ -1,7 +1,7 @@
 import random
-import ../conditions { Condition }
+import ../conditions { Comparison, Condition }
 import ../instructions { Instruction }
-import ../patterns { Pattern }
+import ../patterns { Field, Pattern }
 
 pub fn random_words(count: Size, seed: u64) -> List<u64> {
   var rng = random.new(seed)
@@ -28,5 +28,26 @@ pub fn random_condition(edit rng: random.Rng, max_depth: Int) -> Condition {
 }
 
 fn random_simple_condition(edit rng: random.Rng) -> Condition {
-  :pattern(Pattern { bits: rng.next(), mask: u64(rng.below(4)) << rng.below(62) })
+  field = random_field(edit rng)
+  comparison = Comparison.all[rng.below(6)]
+  match rng.below(3) {
+    0 => :pattern(Pattern { bits: rng.next(), mask: u64(rng.below(4)) << rng.below(62) })
+    1 => :number(field, comparison, random_number(edit rng, field))
+    else => :range(field, random_number(edit rng, field), random_number(edit rng, field))
+  }
+}
+
+// Most are narrow and near each other, so that ties and overlaps are common.
+fn random_field(edit rng: random.Rng) -> Field {
+  if rng.chance(0.7) {
+    return Field { start: rng.below(4), width: 1 + rng.below(4) }
+  }
+
+  start = rng.below(64)
+  Field { start, width: 1 + rng.below(64 - start) }
+}
+
+// It may be a bit too wide for the field.
+fn random_number(edit rng: random.Rng, field: Field) -> u64 {
+  rng.next() >> (64 - min(field.width + Int(rng.chance(0.3)), 64))
 }

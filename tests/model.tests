@@ -1,7 +1,7 @@
 // A plain machine, written from SPEC.md and the README's table of instructions. It keeps a list of
 // slots and looks at them one at a time, and calls none of the package's code.
 
-import associative { Condition, Instruction, Outcome, Pattern }
+import associative { Comparison, Condition, Field, Instruction, Outcome, Pattern }
 
 type Slot { word: u64?, is_tagged: Bool = false }
 type Group { members: List<Bool>, split_at: Int }
@@ -154,18 +154,41 @@ pub fn Model.run(
 
 // ## Conditions
 
+fn value(field: Field, word: u64) -> u64 {
+  (word <<% (64 - field.start - field.width)) >> (64 - field.width)
+}
+
+fn holds(left: u64, comparison: Comparison, right: u64) -> Bool {
+  match comparison {
+    :less => left < right
+    :at_most => left <= right
+    :equal => left == right
+    :unequal => left != right
+    :at_least => left >= right
+    :greater => left > right
+  }
+}
+
 pub fn is_true(condition: Condition, word: u64) -> Bool {
   match condition {
     :pattern(pattern) => matches(Slot { word }, pattern)
+    :number(field, comparison, number) => holds(value(field, word), comparison, number)
+    :range(field, low, high) => low <= value(field, word) <= high
     :all(parts) => parts.all(part => is_true(part, word))
     :any(parts) => parts.any(part => is_true(part, word))
     :not(inner) => not is_true(inner, word)
   }
 }
 
+fn compares_with(field: Field, number: u64) -> Int {
+  if number <= value(field, u64.max_value()) { field.width } else { 0 }
+}
+
 pub fn compares(condition: Condition) -> Int {
   match condition {
     :pattern(_) => 1
+    :number(field, _, number) => compares_with(field, number)
+    :range(field, low, high) => compares_with(field, low) + compares_with(field, high)
     :all(parts) | :any(parts) => parts.sum(part => compares(part))
     :not(inner) => compares(inner)
   }
