@@ -17,6 +17,7 @@ pub type Condition =
   | pattern(Pattern)
   | number(Field, Comparison, u64)
   | range(Field, u64, u64)  // From the first number to the second, with both included.
-  | all(List<Condition>)    // True if the list is empty.
-  | any(List<Condition>)    // False if the list is empty.
+  | fields(Field, Comparison, Field)
+  | all(List<Condition>)  // True if the list is empty.
+  | any(List<Condition>)  // False if the list is empty.
   | not(Condition)

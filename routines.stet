@@ -190,6 +190,9 @@ fn append_test(edit program: List<Instruction>, condition: Condition, wanted: Bo
       program.extend(against_number(field, verdicts(comparison, wanted), number))
     }
     :range(field, low, high) => program.extend(in_range(field, low, high, wanted))
+    :fields(left, comparison, right) => {
+      program.extend(against_field(left, verdicts(comparison, wanted), right))
+    }
     :all(parts) => append_tests(edit program, parts, true, is_inverted: not wanted)
     :any(parts) => append_tests(edit program, parts, false, is_inverted: wanted)
     :not(inner) => append_test(edit program, inner, not wanted)
@@ -226,7 +229,7 @@ fn against_number(field: Field, verdicts: Verdicts, number: u64) -> List<Instruc
 
   var program = keep_and_mark_all(verdicts.equal)
   for place in 0..field.width {
-    bit = u64(1) << (field.start + place)
+    bit = bit_at(field, place)
     program += if (number >> place) & 1 == 1 {
       mark(Pattern { bits: 0, mask: bit }, verdicts.less)
     } else {
@@ -235,6 +238,34 @@ fn against_number(field: Field, verdicts: Verdicts, number: u64) -> List<Instruc
   }
 
   program + [:drop_tags]
+}
+
+// The same for two fields, which can differ at a place in either of two ways.
+fn against_field(left: Field, verdicts: Verdicts, right: Field) -> List<Instruction> {
+  var program = keep_and_mark_all(verdicts.equal)
+  for place in 0..max(left.width, right.width) {
+    left_bit = bit_at(left, place)
+    right_bit = bit_at(right, place)
+
+    // A bit can't differ from itself.
+    if left_bit == right_bit { continue }
+    mask = left_bit | right_bit
+    if right_bit != 0 {
+      program += mark(Pattern { bits: right_bit, mask }, verdicts.less)
+    }
+
+    if left_bit != 0 {
+      program += mark(Pattern { bits: left_bit, mask }, verdicts.greater)
+    }
+  }
+
+  program + [:drop_tags]
+}
+
+// Returns the mask for one place of a field. Past its last bit, a field is zero, and so is the
+// mask.
+fn bit_at(field: Field, place: Size) -> u64 {
+  if place < field.width { u64(1) << (field.start + place) } else { 0 }
 }
 
 fn in_range(field: Field, low: u64, high: u64, wanted: Bool) -> List<Instruction> {

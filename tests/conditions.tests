@@ -1,8 +1,9 @@
 import associative {
-  Comparison, Condition, Field, Instruction, Machine, Outcome, Passes, Pattern, anything, encode,
+  Comparison, Condition, Field, Instruction, Machine, OutOfSteps, Outcome, Passes, Pattern,
+  anything, encode,
 }
 import random
-import associative/routines { add_in_responders, choose }
+import associative/routines { add_in_responders, choose, sort }
 import ./helpers { random_condition, random_words }
 import ./model
 
@@ -25,6 +26,7 @@ const e = item([65535, 2, 9, 2])
 const f = item([2500, 4, 12, 0])
 const items: List<u64> = [a, b, c, d, e, f]
 const mid: Condition = :range(price, 1000, 4999)
+const low: Condition = :fields(stock, :less, level)
 
 fn holding(records: [u64]) -> Machine {
   var machine = Machine.new()
@@ -179,4 +181,68 @@ test "conditions nest 1,000 deep" {
 
   expect chosen(items, negated).selected == [b, c, f]
   expect chosen(items, listed).selected == [b, c, f]
+}
+
+test "every pair of small fields, apart, overlapping or the same" {
+  left = Field { start: each(0..=3), width: each(1..=3) }
+  right = Field { start: each(0..=3), width: each(1..=3) }
+  for comparison in Comparison.all {
+    expect_arithmetic(small_words, :fields(left, comparison, right))
+  }
+}
+
+test "any two fields, however wide" (
+  left: Field,
+  comparison: Comparison,
+  right: Field,
+  extra: List<u64>,
+) {
+  one_bit_words = List.filled_by(64, bit => u64(1) << bit)
+  expect_arithmetic(one_bit_words + [0, u64.max_value()] + extra, :fields(left, comparison, right))
+}
+
+test "two fields may differ in width" {
+  expect chosen(items, low) == Outcome { selected: [a, e, f], passes: Passes { compares: 13 } }
+  expect chosen(items, :fields(stock, :at_most, level)).selected == [a, c, d, e, f]
+}
+
+test "two fields may overlap" {
+  words: List<u64> = [0x07, 0x3c, 0x15, 0x3f]
+  (left, right) = (Field { start: 0, width: 4 }, Field { start: 2, width: 4 })
+  expect chosen(words, :fields(left, :greater, right)).selected == [0x07]
+  expect chosen(words, :fields(left, :equal, right)).selected == [0x15, 0x3f]
+}
+
+test "the chosen words can be sorted" {
+  var machine = holding(items)
+  program = [:search(anything)] + choose(:any([mid, low])) + sort(price)
+  expect machine.run(encode(program)).selected == [a, b, f, c, e]
+}
+
+test "a condition in an endless loop gives back its room each time" {
+  var machine = holding(items)
+  body = [:search(anything)] + choose(:any([mid, low]))
+  program = encode(body + [:jump(i32(-body.size))])
+  expect machine.run(program, max_steps: 1_000_000, max_held: 1000) fails OutOfSteps { .. }
+  expect machine.records() == items
+}
+
+test "no routine disturbs a set that the program has kept" {
+  routine = each(
+    choose(:not(:any([mid, low]))),
+    choose(:any([])),
+    add_in_responders(fee, price, 36),
+    sort(price),
+  )
+  var machine = holding(items)
+  start: List<Instruction> = [
+    :search(anything),
+    :keep_tags,
+    :exclude(odd),
+    :keep_tags,
+    :search(odd),
+  ]
+  outcome =
+    machine.run(encode(start + routine + [:recall_tags, :read_all, :drop_tags, :recall_tags]))
+  expect outcome.selected.last_items(3) == [b, d, f] and machine.responder_count() == 6
 }

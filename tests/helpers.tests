@@ -30,9 +30,10 @@ pub fn random_condition(edit rng: random.Rng, max_depth: Int) -> Condition {
 fn random_simple_condition(edit rng: random.Rng) -> Condition {
   field = random_field(edit rng)
   comparison = Comparison.all[rng.below(6)]
-  match rng.below(3) {
+  match rng.below(4) {
     0 => :pattern(Pattern { bits: rng.next(), mask: u64(rng.below(4)) << rng.below(62) })
     1 => :number(field, comparison, random_number(edit rng, field))
+    2 => :fields(field, comparison, random_field(edit rng))
     else => :range(field, random_number(edit rng, field), random_number(edit rng, field))
   }
 }

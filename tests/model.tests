@@ -174,6 +174,7 @@ pub fn is_true(condition: Condition, word: u64) -> Bool {
     :pattern(pattern) => matches(Slot { word }, pattern)
     :number(field, comparison, number) => holds(value(field, word), comparison, number)
     :range(field, low, high) => low <= value(field, word) <= high
+    :fields(left, comparison, right) => holds(value(left, word), comparison, value(right, word))
     :all(parts) => parts.all(part => is_true(part, word))
     :any(parts) => parts.any(part => is_true(part, word))
     :not(inner) => not is_true(inner, word)
@@ -189,6 +190,11 @@ pub fn compares(condition: Condition) -> Int {
     :pattern(_) => 1
     :number(field, _, number) => compares_with(field, number)
     :range(field, low, high) => compares_with(field, low) + compares_with(field, high)
+    :fields(left, _, right) => if left.start == right.start {
+      (left.width - right.width).abs()
+    } else {
+      left.width + right.width
+    }
     :all(parts) | :any(parts) => parts.sum(part => compares(part))
     :not(inner) => compares(inner)
   }
