@@ -1,7 +1,7 @@
 // Runs each kind of program on a million words, checks its answer against plain code, and prints
 // how long the machine took.
 
-import associative { Field, Instruction, Machine, anything, encode }
+import associative { Condition, Field, Instruction, Machine, anything, encode }
 import random
 import associative/routines
 
@@ -30,6 +30,65 @@ fn timed(edit machine: Machine, job: Str, program: [Instruction]) -> List<u64> {
 
 fn check_selects(edit machine: Machine, job: Str, program: [Instruction], expected: [u64]) {
   check(job, timed(edit machine, job, program), expected)
+}
+
+fn choosing(condition: Condition) -> List<Instruction> {
+  [:search(anything)] + routines.choose(condition)
+}
+
+fn check_chooses(edit machine: Machine, job: Str, condition: Condition, expected: [u64]) {
+  _ = timed(edit machine, job, choosing(condition))
+  check(job, machine.run(encode([:read_all])).selected, expected)
+}
+
+fn check_conditions(words: [u64]) {
+  var machine = Machine.new()
+  machine.load(words)
+  (least, most) = (u64.max_value() / 7, u64.max_value() / 11 * 9)
+  check_chooses(
+    edit machine,
+    "range of 64 bits",
+    :range(whole_word, least, most),
+    words.filter(word => least <= word <= most),
+  )
+  check_chooses(
+    edit machine,
+    "range of 16 bits",
+    :range(Field { start: 0, width: 16 }, 1000, 4999),
+    words.filter(word => 1000 <= word & 0xffff <= 4999),
+  )
+
+  is_lower: Condition = :fields(low, :less, high)
+  lower = words.filter(word => low.get(word) < high.get(word))
+  check_chooses(edit machine, "two fields of 31 bits", is_lower, lower)
+
+  var nested = copy is_lower
+  for _ in 0..1000 { nested = :not(:all([:pattern(anything), nested])) }
+  check_chooses(edit machine, "1,000 lists deep", nested, lower)
+
+  _ = timed(edit machine, "add in those responders", routines.add_in_responders(low, high, carry))
+  check("their tags", machine.run(encode([:read_all])).selected, lower.map(word => added(word)))
+  check(
+    "their sums",
+    machine.records(),
+    words.map(word => if low.get(word) < high.get(word) { added(word) } else { word }),
+  )
+}
+
+fn check_even_numbers() {
+  var machine = Machine.new()
+  machine.load(List.filled_by(word_count, n => u64(n)))
+  odd: Condition = :pattern(Field { start: 0, width: 1 }.holding(1))
+  outcome = machine.run(
+    encode(choosing(:all([:range(whole_word, 1000, 999_999), :not(odd)])) + [:read_all])
+  )
+  check("even numbers", outcome.selected, List.filled_by(499_500, n => u64(1000 + 2 * n)))
+  if outcome.passes.compares != 130 { fail WrongAnswer { job: "even numbers' compares" } }
+}
+
+// The carry bit is just above the total, so the two hold the whole sum.
+fn added(word: u64) -> u64 {
+  (word & (1 << 63 | low.mask())) | (low.get(word) + high.get(word)) << 31
 }
 
 fn main() {
@@ -61,9 +120,8 @@ fn main() {
     words.sorted_by(word => low.get(word)),
   )
 
-  // The carry bit is just above the total, so the two hold the whole sum.
   _ = timed(edit machine, "add 31 bits", routines.add(low, high, carry))
-  sums = words.map(word => (word & (1 << 63 | low.mask())) | (low.get(word) + high.get(word)) << 31)
+  sums = words.map(word => added(word))
   check("add", machine.records(), sums)
 
   _ = timed(edit machine, "erase half", [:search(Field { start: 0, width: 1 }.holding(1)), :erase])
@@ -81,4 +139,7 @@ fn main() {
 
   Console.print("refill, a record at a time: {Clock.monotonic() - refill_start}")
   check("refill", machine.records(), sums)
+
+  check_conditions(words)
+  check_even_numbers()
 }
