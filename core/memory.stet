@@ -130,7 +130,7 @@ pub spec fn Kept.sets(self) -> List<List<Int>> { @lists.map(list => slots_of(lis
 
 // The length of all the lists together, with one entry for an empty list.
 pub spec fn Kept.entry_count(self) -> Int {
-  claim result <= meaning.words_kept(@sets())
+  claim result <= meaning.words_kept(@sets()) by { lists_hold_words(@lists) }
 
   @lists.sum(list => max(list.size, 1))
 }
@@ -472,16 +472,32 @@ pub simd fn Memory.invert_tags(edit self, kept: Kept) {
   members = kept.lists.last() else return
   var untagged = List<Tags>(), next: Size = 0
   untagged.reserve(members.size)
-  for tags in members {
+  for at, tags in members {
+    invariant is_part_of(untagged, members[..at])
+    invariant every other in untagged { is_occupied(other, @occupied) }
+    invariant next <= @responders.size
+    invariant if at < members.size { are_above(@responders[..next], members[at].block) }
+    invariant slots_of(untagged) == meaning.all_but(
+      stored(contents_of(@columns, @occupied), slots_of(members[..at])),
+      slots_of(@responders),
+    )
+
     // Some may have been erased since they were kept.
     var slots = blocks.intersection(tags.slots, @occupied[tags.block])
 
     // Both lists are in descending order of block.
-    while next < @responders.size and @responders[next].block > tags.block { next += 1 }
+    while next < @responders.size and @responders[next].block > tags.block {
+      invariant next <= @responders.size and are_above(@responders[..next], tags.block)
+
+      next += 1
+    }
+
     if next < @responders.size and @responders[next].block == tags.block {
       slots = blocks.without(slots, @responders[next].slots)
     }
 
+    proof block_is_found(@responders, next, tags.block)
+    proof block_is_inverted(@columns, @occupied, @responders, members[..at + 1], slots)
     if not blocks.is_empty(slots) { untagged.push(Tags { block: tags.block, slots }) }
   }
 

@@ -1,13 +1,14 @@
 part of routines
 
 // True if nothing in the routine can leave it. It has no jump and no plain `resume`, and if it
-// splits, its last instruction resumes just the groups of those splits.
+// splits, its last instruction resumes just the groups of those splits. It uses no kept set.
 internal spec fn is_self_contained(routine: [Instruction]) -> Bool {
   every at, instruction in routine {
     match instruction {
       :jump(_) | :jump_if_any(_) | :jump_if_none(_) | :resume => false
       :resume_within(count) => at == routine.size - 1 and count == at
       :split(_) => routine[routine.size - 1] is :resume_within(_)
+      :keep_tags | :recall_tags | :invert_tags | :drop_tags => false
       else => true
     }
   }
@@ -69,7 +70,9 @@ proof fn own_groups_stay_on_top(
 // ## So the groups below them make no difference
 
 spec fn is_inside(alone: State, routine: [Instruction]) -> Bool {
-  0 <= alone.next <= routine.size and every group in alone.stack { is_own(group, 0, routine) }
+  0 <= alone.next <= routine.size
+    and alone.kept == []
+    and every group in alone.stack { is_own(group, 0, routine) }
 }
 
 proof fn steps_are_followed(

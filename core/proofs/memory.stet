@@ -289,6 +289,76 @@ proof fn block_is_resumed(columns: Columns, occupied: [Line], list: [Tags], slot
   )
 }
 
+// ## Keeping tags
+
+proof fn lists_hold_words(lists: [List<Tags>]) {
+  claim lists.sum(list => max(list.size, 1))
+    <= meaning.words_kept(lists.map(list => slots_of(list)))
+
+  if lists.last() is some(last) {
+    lists_hold_words(lists[..lists.size - 1])
+    tags_have_slots(last)
+  }
+}
+
+spec fn are_above(list: [Tags], block: Int) -> Bool {
+  every tags in list { tags.block > block }
+}
+
+proof fn tagged_have_entries(list: [Tags], block: Int, at: Int) {
+  claim is_tagged(list, block, at)
+    == any tags in list { tags.block == block and has(tags.slots, at) }
+
+  if list.size > 0 { tagged_have_entries(list[..list.size - 1], block, at) }
+}
+
+// A block's tags can only be in the first entry that isn't above it.
+proof fn block_is_found(list: [Tags], next: Int, block: Int) {
+  require is_descending(list), 0 <= next <= list.size, are_above(list[..next], block)
+  require next == list.size or list[next].block <= block
+
+  claim every at in 0..block_slots {
+    is_tagged(list, block, at)
+      == (next < list.size and list[next].block == block and has(list[next].slots, at))
+  } by {
+    tagged_have_entries(list, block, at)
+  }
+}
+
+proof fn block_is_inverted(
+  columns: Columns,
+  occupied: [Line],
+  responders: [Tags],
+  list: [Tags],
+  slots: Line,
+) {
+  spec words = contents_of(columns, occupied)
+  spec tagged = slots_of(responders)
+  spec last = list[list.size - 1]
+
+  require list.size > 0, last.block < occupied.size
+  require every at in 0..block_slots {
+    has(slots, at)
+      == (has(last.slots, at)
+        and has(occupied[last.block], at)
+        and not is_tagged(responders, last.block, at))
+  }
+
+  claim meaning.all_but(stored(words, slots_of(list)), tagged)
+    == slots_in(last.block, slots)
+      + meaning.all_but(stored(words, slots_of(list[..list.size - 1])), tagged)
+
+  present = blocks.intersection(last.slots, occupied[last.block])
+  block_is_resumed(columns, occupied, list, present)
+  prove every at in 0..block_slots {
+    tagged.has(last.block * block_slots + at) == is_tagged(responders, last.block, at)
+  } by {
+    tagged_are_listed(responders, last.block * block_slots + at)
+  }
+
+  part_is_filter(last.block, present, slots, block_slots, slot => not tagged.has(slot))
+}
+
 // ## Reading
 
 proof fn lists_are_joined(a: [Tags], b: [Tags]) {
