@@ -2,7 +2,7 @@
 // proved for every machine that a caller could have. Nothing calls them.
 
 import ./associative {
-  Field, Instruction, Machine, OutOfRoom, OutOfSteps, Outcome, Passes, Pattern, encode,
+  Field, Instruction, Machine, OutOfRoom, OutOfSteps, Outcome, Passes, Pattern, anything, encode,
 }
 import ./instructions { jumps_stay_inside }
 import ./meaning { word_in }
@@ -203,6 +203,52 @@ pub fn add_fields(
   run_to_end(edit machine, program, proof_only(Steps { count: program.size }))
 }
 
+// Just the responders get the sum, and just they stay tagged. It needs room for them once.
+pub fn add_in_responders(
+  edit machine: Machine,
+  addend: Field,
+  total: Field,
+  carry: routines.Bit,
+  max_held: Size?,
+) -> Outcome {
+  spec before = old machine.contents()
+  spec responders = old machine.tagged()
+  spec passes = meaning.passes_to_add(addend, total)
+  proved require max_held is none or (max_held else 0) >= max(machine.tagged().size, 1)
+  claim succeeds == meaning.can_add(addend, total, carry, anything)
+  claim machine.contents().size == before.size
+  claim every slot: Int { machine.tagged().has(slot) == responders.has(slot) }
+  claim if succeeds {
+    every slot, content in before {
+      if responders.has(slot) {
+        content is some(word)
+          and machine.contents()[slot] is some(sum)
+          and meaning.is_added(word, sum, addend, total, carry, anything)
+      } else {
+        machine.contents()[slot] == content
+      }
+    }
+  }
+
+  claim if succeeds {
+    result.selected == [] and result.passes.compares == passes and result.passes.writes == passes
+  }
+
+  program = routines.add_in_responders(addend, total, carry)
+  proof routines.traces_are_run(machine.plain(), program, 1)
+  prove every slot, content in before {
+    routines.adds_if_tagged(program, content else 0, addend, total, carry)
+      and word_in(machine.plain().after(program, program.size).words, slot)
+        == if content is none {
+          none
+        } else {
+          routines.trace_of(machine.plain(), slot, program, 1).word
+        }
+  }
+
+  run_traced(edit machine, program, proof_only(Sets { count: 1 }), max_held)
+}
+
 // Those claims are about a routine that's a whole program. These say that it does the same, step
 // for step, wherever it stands in any program, and however many steps that took to reach it.
 pub proof fn routines_are_the_same_anywhere(
@@ -254,15 +300,41 @@ pub proof fn addition_is_the_same_anywhere(
   }
 }
 
+pub proof fn addition_in_responders_is_the_same_anywhere(
+  machine: Machine,
+  program: [Instruction],
+  steps_before: Int,
+  addend: Field,
+  total: Field,
+  carry: routines.Bit,
+  steps: Int,
+) {
+  spec reached = machine.plain().after(program, steps_before)
+  claim if routines.add_in_responders(addend, total, carry) returns addition {
+    reached.runs_as_if_alone(program, addition, steps)
+  }
+
+  if routines.add_in_responders(addend, total, carry) returns addition {
+    routines.traced_routine_runs_alone(reached, program, addition, 1, steps)
+  }
+}
+
 // ## What those proofs use
 
 spec data Steps { count: Int }
 
 // If the plain machine reaches a program's end, the real one ends in the same state.
-fn run_to_end(edit machine: Machine, program: [Instruction], steps: ProofOnly<Steps>) -> Outcome {
+fn run_to_end(
+  edit machine: Machine,
+  program: [Instruction],
+  steps: ProofOnly<Steps>,
+  max_held: Size? = none,
+) -> Outcome {
   spec start = (old machine).plain()
   proved require jumps_stay_inside(program)
   proved require start.after(program, steps.count).next == program.size
+  proved require steps.count >= 0 and start.has_room(program, steps.count, max_held)
+
   claim succeeds and machine.shows(result, start.after(program, steps.count)) by {
     prove every other: Int {
       if start.after(program, other).next == program.size {
@@ -273,7 +345,38 @@ fn run_to_end(edit machine: Machine, program: [Instruction], steps: ProofOnly<St
     }
   }
 
-  machine.run(encode(program))
+  proof if max_held is some(limit) {
+    prove every done: Int { done < 0 or start.after(program, done + 1).held() <= limit } by {
+      if done >= 0 { room_lasts(start, program, steps.count, done + 1, limit) }
+    }
+  }
+
+  machine.run(encode(program), max_held: max_held)
+}
+
+spec data Sets { count: Int }
+
+// The same for a routine that keeps at most this many sets of tags, if there's room for them.
+fn run_traced(
+  edit machine: Machine,
+  routine: [Instruction],
+  sets: ProofOnly<Sets>,
+  max_held: Size?,
+) -> Outcome {
+  spec start = (old machine).plain()
+  proved require routines.is_traceable(routine, sets.count)
+  proved require if max_held is some(limit) { limit >= sets.count * max(start.tagged.size, 1) }
+  claim succeeds and machine.shows(result, start.after(routine, routine.size))
+
+  proof routines.traced_routine_has_no_jump(routine, sets.count)
+  prove every steps: Int {
+    start.after(routine, steps).held() <= sets.count * max(start.tagged.size, 1)
+  } by {
+    routines.room_is_enough(start, routine, sets.count, steps)
+  }
+
+  proof routines.traces_are_run(start, routine, sets.count)
+  run_to_end(edit machine, routine, proof_only(Steps { count: routine.size }), max_held)
 }
 
 proof fn end_is_final(start: meaning.State, program: [Instruction], steps: Int, later: Int) {
@@ -282,6 +385,22 @@ proof fn end_is_final(start: meaning.State, program: [Instruction], steps: Int, 
   decreases later - steps
 
   if steps < later { end_is_final(start, program, steps, later - 1) }
+}
+
+proof fn room_lasts(
+  start: meaning.State,
+  program: [Instruction],
+  steps: Int,
+  other: Int,
+  limit: Size,
+) {
+  require steps >= 0,
+    other >= 0,
+    start.after(program, steps).next == program.size,
+    start.has_room(program, steps, limit)
+  claim start.after(program, other).held() <= limit
+
+  if other > steps { end_is_final(start, program, steps, other) }
 }
 
 proof fn responders_are_stepped(start: meaning.State, rounds: Int) {

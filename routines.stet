@@ -3,7 +3,7 @@
 
 pub module
 
-part proofs/extremes, proofs/sorting, proofs/adding, proofs/joining
+part proofs/extremes, proofs/sorting, proofs/adding, proofs/joining, proofs/tracing
 
 import ./associative { Comparison, Condition, Field, Instruction, Pattern, anything }
 import ./meaning {
@@ -143,8 +143,29 @@ pub fn add(addend: Field, total: Field, carry: Bit, among: Pattern = anything) -
 // passes. It keeps one set of tags until its end.
 pub fn add_in_responders(addend: Field, total: Field, carry: Bit) -> List<Instruction>
     fails InvalidLayout {
-  rules = add(addend, total, carry).flat_map(instruction => among_kept(instruction))
-  [:keep_tags] + rules + [:recall_tags, :drop_tags]
+  spec passes = meaning.passes_to_add(addend, total)
+  claim never panics
+  claim succeeds == meaning.can_add(addend, total, carry, anything)
+  claim if succeeds {
+    is_traceable(result, 1)
+      and outline(result, 1).compares == passes
+      and outline(result, 1).writes == passes
+  }
+
+  claim if succeeds {
+    every word: u64 { adds_if_tagged(result, word, addend, total, carry) }
+  }
+
+  rules = add(addend, total, carry)
+  narrowed = rules.flat_map(instruction => among_kept(instruction))
+  program = [:keep_tags] + narrowed + [:recall_tags, :drop_tags]
+  proof responders_follow_rules(0, false, rules)
+  prove every word: u64 { adds_if_tagged(program, word, addend, total, carry) } by {
+    responders_follow_rules(word, true, rules)
+    responders_follow_rules(word, false, rules)
+  }
+
+  program
 }
 
 // Has a search look at just the words of the top kept set.

@@ -68,6 +68,69 @@ proof fn rule_is_run(words: [u64?], wanted: Pattern, change: Pattern) {
   }
 }
 
+// ## Rules in the responders
+
+// True if the word gets its sum when it's tagged, doesn't change when it isn't, and keeps its tag.
+internal spec fn adds_if_tagged(
+  routine: [Instruction],
+  word: u64,
+  addend: Field,
+  total: Field,
+  carry: Int,
+) -> Bool {
+  tagged = Trace { word, is_tagged: true, room: 1 }.through(routine)
+  untagged = Trace { word, is_tagged: false, room: 1 }.through(routine)
+  tagged.is_tagged
+    and meaning.is_added(word, tagged.word, addend, total, carry, anything)
+    and not untagged.is_tagged
+    and untagged.word == word
+}
+
+// With its searches kept to the top set, a rule rewrites just the words of that set.
+proof fn kept_words_follow_rules(start: Trace, rules: [Instruction]) {
+  spec end = start.through(rules.flat_map(instruction => among_kept(instruction)))
+
+  require are_rules(rules), start.kept.size == 1
+
+  claim end == Trace {
+    ..start,
+    word: if start.kept[0] { rewritten(start.word, rules) } else { start.word },
+    is_tagged: end.is_tagged,
+    compares: start.compares + rules.size / 2,
+    writes: start.writes + rules.size / 2,
+  }
+
+  if rules.is_empty() { return }
+  earlier = rules[..rules.size - 2]
+  kept_words_follow_rules(start, earlier)
+  prove rules[rules.size - 2] is :search(_) and rules[rules.size - 1] is :write(_)
+  if rules[rules.size - 2] is :search(wanted) and rules[rules.size - 1] is :write(change) {
+    before = earlier.flat_map(instruction => among_kept(instruction))
+    prove rules == earlier + [:search(wanted), :write(change)]
+    prove rules.flat_map(instruction => among_kept(instruction))
+      == before + [:recall_tags, :narrow(wanted), :write(change)]
+    prove end == start.through(before).step(:recall_tags).step(:narrow(wanted)).step(:write(change))
+  }
+}
+
+proof fn responders_follow_rules(word: u64, is_tagged: Bool, rules: [Instruction]) {
+  spec start = Trace { word, is_tagged, room: 1 }
+  spec middle = rules.flat_map(instruction => among_kept(instruction))
+
+  require are_rules(rules)
+
+  claim start.through([:keep_tags] + middle + [:recall_tags, :drop_tags]) == Trace {
+    ..start,
+    word: if is_tagged { rewritten(word, rules) } else { word },
+    compares: rules.size / 2,
+    writes: rules.size / 2,
+  }
+
+  traces_are_joined(start, [:keep_tags], middle)
+  traces_are_joined(start, [:keep_tags] + middle, [:recall_tags, :drop_tags])
+  kept_words_follow_rules(start.step(:keep_tags), rules)
+}
+
 // ## The layout
 
 spec data Layout { addend: Field, total: Field, carry: Int, among: Pattern }
