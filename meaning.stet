@@ -4,6 +4,7 @@
 // A memory is a list of words, with none in each empty slot. A set of responders is a list of the
 // slots' numbers.
 
+import ./conditions { Comparison, Condition }
 import ./instructions { Instruction }
 import ./patterns { Field, Pattern }
 
@@ -375,6 +376,77 @@ pub spec fn are_added(
 // How many compares an addition takes, and how many writes.
 pub spec fn passes_to_add(addend: Field, total: Field) -> Int {
   1 + 4 * addend.width + 2 * (total.width - addend.width)
+}
+
+// True if ordinary arithmetic says that the word meets the condition.
+pub spec fn meets(word: u64, condition: Condition) -> Bool {
+  match condition {
+    :pattern(pattern) => is_match(word, pattern)
+    :number(field, comparison, number) => holds(field.get(word), comparison, number)
+    :range(field, low, high) => low <= field.get(word) <= high
+    :fields(left, comparison, right) => holds(left.get(word), comparison, right.get(word))
+    :all(parts) => every part in parts { meets(word, part) }
+    :any(parts) => any part in parts { meets(word, part) }
+    :not(inner) => not meets(word, inner)
+  }
+}
+
+pub spec fn holds(left: u64, comparison: Comparison, right: u64) -> Bool {
+  match comparison {
+    :less => left < right
+    :at_most => left <= right
+    :equal => left == right
+    :unequal => left != right
+    :at_least => left >= right
+    :greater => left > right
+  }
+}
+
+pub spec fn compares_to_choose(condition: Condition) -> Int {
+  match condition {
+    :pattern(_) => 1
+    :number(field, _, number) => compares_with_number(field, number)
+    :range(field, low, high) => compares_with_number(field, low) + compares_with_number(field, high)
+    :fields(left, _, right) => compares_with_field(left, right)
+    :all(parts) | :any(parts) => parts.sum(part => compares_to_choose(part))
+    :not(inner) => compares_to_choose(inner)
+  }
+}
+
+pub spec fn fits_in(field: Field, number: u64) -> Bool { number < 1 << field.width }
+
+pub spec fn compares_with_number(field: Field, number: u64) -> Int {
+  claim 0 <= result <= field.width
+
+  if fits_in(field, number) { field.width } else { 0 }
+}
+
+pub spec fn compares_with_field(left: Field, right: Field) -> Int {
+  claim 0 <= result <= 2 * max(left.width, right.width)
+
+  if left.start == right.start {
+    (left.width - right.width).abs()
+  } else {
+    left.width + right.width
+  }
+}
+
+// How deeply `all` and `any` nest in a condition.
+pub spec fn list_depth(condition: Condition) -> Int {
+  claim result >= 0
+
+  match condition {
+    :all(parts) | :any(parts) => 1 + largest(parts.map(part => list_depth(part)))
+    :not(inner) => list_depth(inner)
+    :pattern(_) | :number(_, _, _) | :range(_, _, _) | :fields(_, _, _) => 0
+  }
+}
+
+spec fn largest(numbers: [Int]) -> Int {
+  claim result >= 0 and every number in numbers { number <= result }
+
+  last = numbers.last() else return 0
+  max(largest(numbers[..numbers.size - 1]), last)
 }
 
 // True if the routine's instructions are the next ones to run, and no responder's slot is empty.

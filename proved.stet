@@ -2,7 +2,8 @@
 // proved for every machine that a caller could have. Nothing calls them.
 
 import ./associative {
-  Field, Instruction, Machine, OutOfRoom, OutOfSteps, Outcome, Passes, Pattern, anything, encode,
+  Condition, Field, Instruction, Machine, OutOfRoom, OutOfSteps, Outcome, Passes, Pattern, anything,
+  encode,
 }
 import ./instructions { jumps_stay_inside }
 import ./meaning { word_in }
@@ -214,7 +215,7 @@ pub fn add_in_responders(
   spec before = old machine.contents()
   spec responders = old machine.tagged()
   spec passes = meaning.passes_to_add(addend, total)
-  proved require max_held is none or (max_held else 0) >= max(machine.tagged().size, 1)
+  proved require if max_held is some(limit) { limit >= max(machine.tagged().size, 1) }
   claim succeeds == meaning.can_add(addend, total, carry, anything)
   claim machine.contents().size == before.size
   claim every slot: Int { machine.tagged().has(slot) == responders.has(slot) }
@@ -247,6 +248,34 @@ pub fn add_in_responders(
   }
 
   run_traced(edit machine, program, proof_only(Sets { count: 1 }), max_held)
+}
+
+// Just the responders that meet the condition stay tagged. No word changes, nothing is selected,
+// and the passes and the room are README.md's.
+pub fn choose_responders(edit machine: Machine, condition: Condition, max_held: Size?) -> Outcome {
+  spec words = old machine.contents()
+  spec sets = meaning.list_depth(condition) + 2
+  proved require if max_held is some(limit) { limit >= sets * max(machine.tagged().size, 1) }
+  claim succeeds and machine.contents() == words
+  claim every slot: Int {
+    machine.tagged().has(slot)
+      == ((old machine.tagged()).has(slot)
+        and word_in(words, slot) is some(word)
+        and meaning.meets(word, condition))
+  }
+
+  claim succeeds
+    and result.selected == []
+    and result.passes.writes == 0
+    and result.passes.compares == meaning.compares_to_choose(condition)
+
+  program = routines.choose(condition)
+  proof routines.traces_are_run(machine.plain(), program, sets)
+  prove every slot, content in words {
+    word_in(machine.plain().after(program, program.size).words, slot) == content
+  }
+
+  run_traced(edit machine, program, proof_only(Sets { count: sets }), max_held)
 }
 
 // Those claims are about a routine that's a whole program. These say that it does the same, step
@@ -316,6 +345,29 @@ pub proof fn addition_in_responders_is_the_same_anywhere(
 
   if routines.add_in_responders(addend, total, carry) returns addition {
     routines.traced_routine_runs_alone(reached, program, addition, 1, steps)
+  }
+}
+
+pub proof fn choice_is_the_same_anywhere(
+  machine: Machine,
+  program: [Instruction],
+  steps_before: Int,
+  condition: Condition,
+  steps: Int,
+) {
+  spec reached = machine.plain().after(program, steps_before)
+  claim if routines.choose(condition) returns choice {
+    reached.runs_as_if_alone(program, choice, steps)
+  }
+
+  if routines.choose(condition) returns choice {
+    routines.traced_routine_runs_alone(
+      reached,
+      program,
+      choice,
+      meaning.list_depth(condition) + 2,
+      steps,
+    )
   }
 }
 

@@ -3,7 +3,7 @@
 
 pub module
 
-part proofs/extremes, proofs/sorting, proofs/adding, proofs/joining, proofs/tracing
+part proofs/extremes, proofs/sorting, proofs/adding, proofs/joining, proofs/tracing, proofs/choosing
 
 import ./associative { Comparison, Condition, Field, Instruction, Pattern, anything }
 import ./meaning {
@@ -197,6 +197,14 @@ fn with_bit(pattern: Pattern, bit: u64, is_set: Bool) -> Pattern {
 // Leaves tagged just those responders that meet the condition. It changes no word and selects
 // nothing, and its compares depend on the condition alone.
 pub fn choose(condition: Condition) -> List<Instruction> {
+  claim terminates
+  claim every start: Trace {
+    if start.room >= meaning.list_depth(condition) + 2 {
+      start.through(result)
+        == start.tested(meaning.meets(start.word, condition), meaning.compares_to_choose(condition))
+    }
+  }
+
   var program = List<Instruction>()
   append_test(edit program, condition, true)
   program
@@ -205,6 +213,16 @@ pub fn choose(condition: Condition) -> List<Instruction> {
 // Appends what leaves tagged the responders for which the condition has the wanted answer. So a
 // `not` takes no instruction and no room.
 fn append_test(edit program: List<Instruction>, condition: Condition, wanted: Bool) {
+  claim every start: Trace {
+    before = start.through(old program)
+    if before.room >= meaning.list_depth(condition) + 2 {
+      start.through(program) == before.tested(
+        meaning.meets(before.word, condition) == wanted,
+        meaning.compares_to_choose(condition),
+      )
+    }
+  }
+
   match condition {
     :pattern(pattern) => program.push(if wanted { :narrow(pattern) } else { :exclude(pattern) })
     :number(field, comparison, number) => {
@@ -227,8 +245,30 @@ fn append_tests(
   wanted: Bool,
   is_inverted: Bool,
 ) {
+  claim every start: Trace {
+    before = start.through(old program)
+    if has_room_for(before, parts) {
+      start.through(program)
+        == before.tested(all_answer(before.word, parts, wanted) != is_inverted, compares_for(parts))
+    }
+  }
+
   if is_inverted { program.push(:keep_tags) }
-  for part in parts { append_test(edit program, part, wanted) }
+  spec opened = program
+  for done, part in parts {
+    invariant every start: Trace {
+      before = start.through(opened)
+      if has_room_for(start.through(old program), parts) {
+        start.through(program) == before.tested(
+          all_answer(before.word, parts[..done], wanted),
+          compares_for(parts[..done]),
+        )
+      }
+    }
+
+    append_test(edit program, part, wanted)
+  }
+
   if is_inverted { program.extend([:invert_tags, :drop_tags]) }
 }
 
@@ -246,15 +286,46 @@ fn verdicts(comparison: Comparison, wanted: Bool) -> Verdicts {
 // Every responder starts with the verdict for equal numbers. Then each bit, from the lowest up,
 // gives a new verdict to the words that differ there, so the highest such bit has the last say.
 fn against_number(field: Field, verdicts: Verdicts, number: u64) -> List<Instruction> {
+  claim never panics
+  claim every start: Trace {
+    if start.room >= 1 {
+      start.through(result) == start.tested(
+        verdicts.on(field.get(start.word), number),
+        meaning.compares_with_number(field, number),
+      )
+    }
+  } by {
+    width_decides_fit(field, start.word, number)
+    if number.bit_width() <= field.width {
+      low_places_decide(verdicts, field.get(start.word), number, field.width)
+    }
+  }
+
   if number.bit_width() > field.width { return keep_and_mark_all(verdicts.less) + [:drop_tags] }
 
   var program = keep_and_mark_all(verdicts.equal)
   for place in 0..field.width {
+    invariant every start: Trace {
+      if start.room >= 1 {
+        start.through(program)
+          == start.under_test(verdicts.below(field.get(start.word), number, place), place)
+      }
+    }
+
     bit = bit_at(field, place)
     program += if (number >> place) & 1 == 1 {
       mark(Pattern { bits: 0, mask: bit }, verdicts.less)
     } else {
       mark(Pattern { bits: bit, mask: bit }, verdicts.greater)
+    }
+
+    prove every start: Trace {
+      if start.room >= 1 {
+        start.through(program)
+          == start.under_test(verdicts.below(field.get(start.word), number, place + 1), place + 1)
+      }
+    } by {
+      place_is_matched(field, start.word, place)
     }
   }
 
@@ -263,20 +334,59 @@ fn against_number(field: Field, verdicts: Verdicts, number: u64) -> List<Instruc
 
 // The same for two fields, which can differ at a place in either of two ways.
 fn against_field(left: Field, verdicts: Verdicts, right: Field) -> List<Instruction> {
+  claim never panics
+  claim every start: Trace {
+    if start.room >= 1 {
+      start.through(result) == start.tested(
+        verdicts.on(left.get(start.word), right.get(start.word)),
+        meaning.compares_with_field(left, right),
+      )
+    }
+  } by {
+    low_places_decide(
+      verdicts,
+      left.get(start.word),
+      right.get(start.word),
+      max(left.width, right.width),
+    )
+  }
+
   var program = keep_and_mark_all(verdicts.equal)
   for place in 0..max(left.width, right.width) {
-    left_bit = bit_at(left, place)
-    right_bit = bit_at(right, place)
-
-    // A bit can't differ from itself.
-    if left_bit == right_bit { continue }
-    mask = left_bit | right_bit
-    if right_bit != 0 {
-      program += mark(Pattern { bits: right_bit, mask }, verdicts.less)
+    invariant every start: Trace {
+      if start.room >= 1 {
+        start.through(program) == start.under_test(
+          verdicts.below(left.get(start.word), right.get(start.word), place),
+          compares_below(left, right, place),
+        )
+      }
     }
 
-    if left_bit != 0 {
-      program += mark(Pattern { bits: left_bit, mask }, verdicts.greater)
+    left_bit = bit_at(left, place)
+    right_bit = bit_at(right, place)
+    proof bits_are_apart(left, right, place)
+
+    // A bit can't differ from itself.
+    if left_bit != right_bit {
+      mask = left_bit | right_bit
+      if right_bit != 0 {
+        program += mark(Pattern { bits: right_bit, mask }, verdicts.less)
+      }
+
+      if left_bit != 0 {
+        program += mark(Pattern { bits: left_bit, mask }, verdicts.greater)
+      }
+    }
+
+    prove every start: Trace {
+      if start.room >= 1 {
+        start.through(program) == start.under_test(
+          verdicts.below(left.get(start.word), right.get(start.word), place + 1),
+          compares_below(left, right, place + 1),
+        )
+      }
+    } by {
+      places_are_matched(left, right, start.word, place)
     }
   }
 
@@ -290,6 +400,16 @@ fn bit_at(field: Field, place: Size) -> u64 {
 }
 
 fn in_range(field: Field, low: u64, high: u64, wanted: Bool) -> List<Instruction> {
+  claim never panics
+  claim every start: Trace {
+    if start.room >= 2 {
+      start.through(result) == start.tested(
+        (low <= field.get(start.word) <= high) == wanted,
+        meaning.compares_with_number(field, low) + meaning.compares_with_number(field, high),
+      )
+    }
+  }
+
   inside = against_number(field, verdicts(:at_least, true), low)
     + against_number(field, verdicts(:at_most, true), high)
   if wanted { inside } else { [:keep_tags] + inside + [:invert_tags, :drop_tags] }
@@ -297,10 +417,28 @@ fn in_range(field: Field, low: u64, high: u64, wanted: Bool) -> List<Instruction
 
 // Keeps the responders' tags, and then leaves all of those words tagged, or none.
 fn keep_and_mark_all(is_tagged: Bool) -> List<Instruction> {
+  claim every start: Trace {
+    if start.room >= 1 { start.through(result) == start.under_test(is_tagged, 0) }
+  }
+
   if is_tagged { [:keep_tags] } else { [:keep_tags, :invert_tags] }
 }
 
 // Tags or untags those words of the top kept set that match, in one compare.
 fn mark(pattern: Pattern, is_tagged: Bool) -> List<Instruction> {
+  claim every start: Trace {
+    if start.kept.last() is some(is_kept) and (is_kept or not start.is_tagged) {
+      start.through(result) == Trace {
+        ..start,
+        is_tagged: if is_match(start.word, pattern) {
+          is_kept and is_tagged
+        } else {
+          start.is_tagged
+        },
+        compares: start.compares + 1,
+      }
+    }
+  }
+
   if is_tagged { [:invert_tags, :exclude(pattern), :invert_tags] } else { [:exclude(pattern)] }
 }

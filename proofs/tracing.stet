@@ -61,6 +61,7 @@ internal spec fn Trace.through(self, routine: [Instruction]) -> Trace {
 }
 
 proof fn traces_are_joined(start: Trace, first: [Instruction], second: [Instruction]) {
+  about start.through(first + second)
   claim start.through(first + second) == start.through(first).through(second)
 
   if second.size > 0 { traces_are_joined(start, first, second[..second.size - 1]) }
