@@ -237,16 +237,6 @@ pub fn add_in_responders(
 
   program = routines.add_in_responders(addend, total, carry)
   proof routines.traces_are_run(machine.plain(), program, 1)
-  prove every slot, content in before {
-    routines.adds_if_tagged(program, content else 0, addend, total, carry)
-      and word_in(machine.plain().after(program, program.size).words, slot)
-        == if content is none {
-          none
-        } else {
-          routines.trace_of(machine.plain(), slot, program, 1).word
-        }
-  }
-
   run_traced(edit machine, program, proof_only(Sets { count: 1 }), max_held)
 }
 
@@ -271,10 +261,6 @@ pub fn choose_responders(edit machine: Machine, condition: Condition, max_held: 
 
   program = routines.choose(condition)
   proof routines.traces_are_run(machine.plain(), program, sets)
-  prove every slot, content in words {
-    word_in(machine.plain().after(program, program.size).words, slot) == content
-  }
-
   run_traced(edit machine, program, proof_only(Sets { count: sets }), max_held)
 }
 
@@ -427,7 +413,6 @@ fn run_traced(
     routines.room_is_enough(start, routine, sets.count, steps)
   }
 
-  proof routines.traces_are_run(start, routine, sets.count)
   run_to_end(edit machine, routine, proof_only(Steps { count: routine.size }), max_held)
 }
 

@@ -159,7 +159,6 @@ pub fn add_in_responders(addend: Field, total: Field, carry: Bit) -> List<Instru
   rules = add(addend, total, carry)
   narrowed = rules.flat_map(instruction => among_kept(instruction))
   program = [:keep_tags] + narrowed + [:recall_tags, :drop_tags]
-  proof responders_follow_rules(0, false, rules)
   prove every word: u64 { adds_if_tagged(program, word, addend, total, carry) } by {
     responders_follow_rules(word, true, rules)
     responders_follow_rules(word, false, rules)

@@ -474,8 +474,6 @@ pub simd fn Memory.invert_tags(edit self, kept: Kept) {
   untagged.reserve(members.size)
   for at, tags in members {
     invariant is_part_of(untagged, members[..at])
-    invariant every other in untagged { is_occupied(other, @occupied) }
-    invariant next <= @responders.size
     invariant if at < members.size { are_above(@responders[..next], members[at].block) }
     invariant slots_of(untagged) == meaning.all_but(
       stored(contents_of(@columns, @occupied), slots_of(members[..at])),
@@ -486,12 +484,7 @@ pub simd fn Memory.invert_tags(edit self, kept: Kept) {
     var slots = blocks.intersection(tags.slots, @occupied[tags.block])
 
     // Both lists are in descending order of block.
-    while next < @responders.size and @responders[next].block > tags.block {
-      invariant next <= @responders.size and are_above(@responders[..next], tags.block)
-
-      next += 1
-    }
-
+    while next < @responders.size and @responders[next].block > tags.block { next += 1 }
     if next < @responders.size and @responders[next].block == tags.block {
       slots = blocks.without(slots, @responders[next].slots)
     }

@@ -103,13 +103,10 @@ proof fn kept_words_follow_rules(start: Trace, rules: [Instruction]) {
   if rules.is_empty() { return }
   earlier = rules[..rules.size - 2]
   kept_words_follow_rules(start, earlier)
-  prove rules[rules.size - 2] is :search(_) and rules[rules.size - 1] is :write(_)
   if rules[rules.size - 2] is :search(wanted) and rules[rules.size - 1] is :write(change) {
     before = earlier.flat_map(instruction => among_kept(instruction))
-    prove rules == earlier + [:search(wanted), :write(change)]
     prove rules.flat_map(instruction => among_kept(instruction))
       == before + [:recall_tags, :narrow(wanted), :write(change)]
-    prove end == start.through(before).step(:recall_tags).step(:narrow(wanted)).step(:write(change))
   }
 }
 
@@ -126,8 +123,6 @@ proof fn responders_follow_rules(word: u64, is_tagged: Bool, rules: [Instruction
     writes: rules.size / 2,
   }
 
-  traces_are_joined(start, [:keep_tags], middle)
-  traces_are_joined(start, [:keep_tags] + middle, [:recall_tags, :drop_tags])
   kept_words_follow_rules(start.step(:keep_tags), rules)
 }
 

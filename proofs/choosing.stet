@@ -76,8 +76,6 @@ proof fn place_is_matched(field: Field, word: u64, place: Size) {
 
   claim is_match(word, Pattern { bits: 0, mask: bit }) == not has_bit(field.get(word), place)
   claim is_match(word, Pattern { bits: bit, mask: bit }) == has_bit(field.get(word), place)
-
-  one_bit_is_matched(word, field.start + place)
 }
 
 proof fn places_are_matched(left: Field, right: Field, word: u64, place: Size) {

@@ -120,25 +120,6 @@ proof fn outline_is_followed(start: State, routine: [Instruction], room: Int, st
   if steps == 0 { return }
   outline_is_followed(start, routine, room, steps - 1)
   start_is_sound(routine, room, steps)
-  step_has_outline(
-    start.after(routine, steps - 1),
-    outline(routine[..steps - 1], room),
-    routine[steps - 1],
-    start.tagged.size,
-    room,
-  )
-}
-
-proof fn step_has_outline(
-  state: State,
-  trace: Trace,
-  instruction: Instruction,
-  responders: Int,
-  room: Int,
-) {
-  require has_outline(state, trace, responders, room), trace.step(instruction).is_sound
-  claim has_outline(state.step(instruction), trace.step(instruction), responders, room)
-  claim state.step(instruction).next == state.next + 1
 }
 
 // True if the trace says what's in this slot, and which of the tags and sets have it.
@@ -231,7 +212,6 @@ internal proof fn room_is_enough(start: State, routine: [Instruction], room: Int
   }
 
   outline_is_followed(start, routine, room, max(steps, 0))
-  sum_bounds(state.kept, slots => max(slots.size, 1), 0, max(start.tagged.size, 1))
 }
 
 // It does the same on top of any groups and sets.
@@ -249,7 +229,6 @@ internal proof fn traced_routine_runs_alone(
   room_is_enough(reached.afresh(), routine, room, steps - 1)
   if steps > routine.size { return }
   traced_routine_runs_alone(reached, program, routine, room, steps - 1)
-  room_is_enough(reached.afresh(), routine, room, steps - 2)
   outline_is_followed(reached.afresh(), routine, room, steps - 1)
   outline_is_followed(reached.afresh(), routine, room, steps)
   start_is_sound(routine, room, steps)

@@ -305,13 +305,6 @@ spec fn are_above(list: [Tags], block: Int) -> Bool {
   every tags in list { tags.block > block }
 }
 
-proof fn tagged_have_entries(list: [Tags], block: Int, at: Int) {
-  claim is_tagged(list, block, at)
-    == any tags in list { tags.block == block and has(tags.slots, at) }
-
-  if list.size > 0 { tagged_have_entries(list[..list.size - 1], block, at) }
-}
-
 // A block's tags can only be in the first entry that isn't above it.
 proof fn block_is_found(list: [Tags], next: Int, block: Int) {
   require is_descending(list), 0 <= next <= list.size, are_above(list[..next], block)
@@ -320,8 +313,6 @@ proof fn block_is_found(list: [Tags], next: Int, block: Int) {
   claim every at in 0..block_slots {
     is_tagged(list, block, at)
       == (next < list.size and list[next].block == block and has(list[next].slots, at))
-  } by {
-    tagged_have_entries(list, block, at)
   }
 }
 
