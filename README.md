@@ -76,8 +76,48 @@ These return lists of the instructions above, to join with your own.
 | `sort(field)` | Selects the responders in ascending order, with ties in storage order. | A compare for each distinct prefix of the numbers, short of the whole field |
 | `add(addend, total, carry, among)` | Adds one field to another in every word that matches `among`, or in all of them. In those words, bit `carry` is left set just where the sum overflowed, and in the others it keeps its value. It fails if any of the four share a bit, or the addend is wider than the total. | For two fields of w bits, 4w + 1 compares and as many writes |
 | `add_in_responders(addend, total, carry)` | The same addition, in the responders. It leaves just those words tagged, however their totals change. | The same as `add` |
+| `choose(condition)` | Leaves tagged just those responders that meet the condition. It changes no word, selects nothing and needs no spare bit. | The compares below, and no write |
 
 A routine does the same wherever you put it, and leaves your groups and kept sets as they were. So `[:split(pattern)] + sort(field)` sorts just the responders that the `split` leaves, and a `resume` after it goes back to sort the others.
+
+### Conditions
+This finds the items with a price from 1000 to 4999, or with stock below their reorder level, and adds a fee to their prices.
+
+```stet
+import lab/associative { Condition, Field, Machine, anything, encode }
+import lab/associative/routines
+
+const price = Field { start: 0, width: 16 }
+const stock = Field { start: 16, width: 8 }
+const level = Field { start: 24, width: 4 }
+const fee = Field { start: 28, width: 8 }
+
+fn main() {
+  var machine = Machine.new()
+  machine.load([price.pack(900) | level.pack(5), price.pack(2500) | fee.pack(20), price.pack(5000)])
+
+  wanted: Condition = :any([:range(price, 1000, 4999), :fields(stock, :less, level)])
+  program = [:search(anything)]
+    + routines.choose(wanted)
+    + routines.add_in_responders(fee, price, carry: 36)
+    + [:read_all]
+  outcome = machine.run(encode(program))
+  Console.print("{outcome.selected.map(word => price.get(word))}")  // [900, 2520]
+}
+```
+
+| Condition | It's true if | Compares |
+|-|-|-|
+| `:pattern(pattern)` | The word matches. | 1 |
+| `:number(field, comparison, n)` | The field compares so with n. | The field's width, or 0 if n is too large for the field |
+| `:range(field, low, high)` | The field is from low to high, with both included. | Those of a `:number` for each end, so twice the width if both fit |
+| `:fields(left, comparison, right)` | The left field compares so with the right. They may differ in width, overlap or be the same. | The sum of their widths, or the difference if they start at the same bit |
+| `:all(list)`, `:any(list)` | All of the conditions are, or any is. All of an empty list is true, and any of it is false. | The sum of the conditions' |
+| `:not(condition)` | The condition isn't. | The condition's |
+
+A comparison is `:less`, `:at_most`, `:equal`, `:unequal`, `:at_least` or `:greater`. Numbers are unsigned, and may be any 64-bit value. Only your stack limits how deeply conditions nest, and the tests go 1,000 deep.
+
+**Room under `max_held`.** Let r be the number of responders when the routine starts, or 1 if there are none. `add_in_responders` needs room for r records. `choose` needs at most (d + 2) × r, where d is how deeply `:all` and `:any` nest, and `:not` adds nothing. So the condition above needs at most 3r. Both routines give it all back by their end.
 
 ## Speed
 Words are stored as 64 bit columns. A pass reads only the columns in its mask, 512 words at a time, and only a `search` visits blocks that have no responders. test/million.stet measured these on 1,048,576 random words, on one core of a Xeon with AVX-512.
@@ -88,6 +128,9 @@ Words are stored as 64 bit columns. A pass reads only the columns in its mask, 5
 | Search for one word | 0.15 ms |
 | Find the 64-bit minimum | 0.3 ms |
 | Add two 31-bit fields in every word | 3 ms |
+| Choose a range of a 16-bit field | 1 ms |
+| Choose a range of all 64 bits | 6 ms |
+| Compare two 31-bit fields | 3 ms |
 | Read them all | 4 ms |
 | Step through them all | 80 ms |
 | Sort by all 64 bits, in 46 million passes | 0.8 s |
@@ -103,7 +146,7 @@ meaning.stet describes a plain machine, which keeps a list of words and follows 
 - Stepping with `[:read_next, :jump_if_any(-1)]` selects each responder exactly once, in storage order.
 - A run leaves the words and tags that the plain machine does, with the same selected records and pass counts. It fails with `OutOfSteps` just when that hasn't ended or run out of room after `max_steps`.
 - A run never holds more than `max_held`. It fails with `OutOfRoom` just when it has a step left and that step would hold more, and leaves everything as it was before that step. Otherwise the limit changes nothing.
-- Between instructions, the lists of selected records and of groups never have more than `max_held` entries, whatever the bytes. What that comes to in bytes is only measured.
+- Between instructions, the lists of selected records, of groups and of kept sets never have more than `max_held` entries, whatever the bytes. What that comes to in bytes is only measured.
 - `load` puts each record in the first empty slot, untagged, and overwrites no word. A program that neither writes nor erases changes no word. `records()`, `record_count()` and `responder_count()` report what's there.
 - `load` always ends without a panic, and so does a run with `max_steps`, whatever its bytes, as long as memory lasts. A run without `max_steps` stops when the plain machine does or when it's out of room, and can only panic if that's still going after 2^63 instructions.
 
@@ -115,18 +158,22 @@ meaning.stet describes a plain machine, which keeps a list of words and follows 
 - `minimum` and `maximum` leave tagged just the responders with the least or greatest number.
 - `sort` selects each responder once, in ascending order, with ties in storage order.
 - `add` leaves the whole sum in the total and the carry bit of every word that matches, and changes no other bit. It accepts every layout in which no bit is shared and the addend is no wider than the total, and no other.
-- Each routine takes exactly the passes that its row above gives, except that a sort with no responders takes a compare for each bit.
-- Wherever it stands in a program, and however the run got to its first instruction, each routine does step for step what it would in a run of its own. It runs none of your instructions, goes on to the next one, and leaves your groups as they were.
+- `add_in_responders` does that to the responders, changes no other word, and leaves just those words tagged. It accepts the same layouts.
+- `choose` leaves tagged just those responders for which ordinary arithmetic says that the condition is true. It changes no word and selects nothing.
+- Those two never run out of room if they're given what's stated above.
+- Each routine takes exactly the passes that the tables above give, except that a sort with no responders takes a compare for each bit.
+- Wherever it stands in a program, and however the run got to its first instruction, each routine does step for step what it would in a run of its own. It runs none of your instructions, goes on to the next one, and leaves your groups and kept sets as they were, with none of its own.
 - `get` returns just a field's bits. A value that's packed into a field is read back from it, and sets no bit outside it.
 
 **Where the proofs stop**
 - They say nothing of a routine's answer if you jump into the middle of it.
+- They don't rule out that `choose` overflows the stack, on a condition that's nested deeply enough.
 - They assume the claims of Stet's own libraries, and that memory doesn't run out.
 
 ## What's only tested
 - That the opcodes and operands are the bytes in the table above, the offset and problem in an `InvalidProgram`, which `InvalidLayout` an addition fails with, and the errors' messages.
 - That meaning.stet says what the table of instructions does, beyond the rules above. Generated programs are compared with a second model, tests/model.tests, which shares no code with it. The routines are also compared with ordinary arithmetic and sorting, up to a million words.
-- That a held record costs at most 300 bytes, and that a sort needs room for just its responders. test/held.stet runs endless loops and a million-word sort under a cap on memory.
+- That a held record costs at most 300 bytes, or 350 with both groups and kept sets, and that a sort needs room for just its responders. test/held.stet runs endless loops and a million-word sort under a cap on memory.
 - The demo. Speed is only measured.
 
 Checked at run time: that a `Field` is inside the word, that a value fits its field, that `carry` is from 0 to 63, and that `record_count()` fits a Size. The build also keeps some checks on indexes and counts, though they're proved never to fail.
