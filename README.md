@@ -117,7 +117,7 @@ fn main() {
 
 A comparison is `:less`, `:at_most`, `:equal`, `:unequal`, `:at_least` or `:greater`. Numbers are unsigned, and may be any 64-bit value. Only your stack limits how deeply conditions nest, and the tests go 1,000 deep.
 
-**Room under `max_held`.** Let r be the number of responders when the routine starts, or 1 if there are none. `add_in_responders` needs room for r records. `choose` needs at most (d + 2) × r, where d is how deeply `:all` and `:any` nest, and `:not` adds nothing. So the condition above needs at most 3r. Both routines give it all back by their end.
+**Room under `max_held`.** Let r be the number of responders when the routine starts, or 1 if there are none. `add_in_responders` needs room for r records. `choose` needs at most (d + 2) × r, where d is how deeply `:all` and `:any` nest, and `:not` adds nothing. So the condition above needs at most 3r. That's on top of what the run already holds, and both routines give it all back by their end.
 
 ## Speed
 Words are stored as 64 bit columns. A pass reads only the columns in its mask, 512 words at a time, and only a `search` visits blocks that have no responders. test/million.stet measured these on 1,048,576 random words, on one core of a Xeon with AVX-512.

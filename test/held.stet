@@ -100,6 +100,15 @@ fn main() {
     })
   }
 
+  // A set mustn't inherit the room that the list of responders once needed.
+  first_word = Field { start: 0, width: 64 }.holding(0)
+  shrinking: List<Instruction> = [:search(anything), :narrow(first_word), :keep_tags, :jump(-1)]
+  check("sets of 1 in a million", word_count, shrinking, max_held, cap, Report {
+    had_room: false,
+    selected: 0,
+    compares: 2,
+  })
+
   // The groups' lists keep their room. Each group takes 41 compares, and one more once it's
   // resumed.
   count = (1 << 16) + 1
