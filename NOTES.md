@@ -5,8 +5,9 @@ None is open. SPEC.md is a brief, so these were decided here.
 - **How wide is a word?** 64 bits, and a record is one word.
 - **Is a million words a limit?** No. It's the size that the machine is timed at, and memory grows as records are loaded.
 - **What is storage order once words have been erased?** The order of the slots. A new record takes the first empty slot, so it can come before an older one.
-- **What is a pass?** One compare or one write, however many bits its mask has and however many words respond. Reading, jumping and only moving tags aren't passes.
+- **What is a pass?** One compare or one write, however many bits its mask has and however many words respond. Reading, counting, jumping and only moving tags aren't passes.
 - **How much of `max_held` does a kept set of tags take?** One for each word, as a group does. An empty one takes 1, since a loop could otherwise keep them without end. So a routine that keeps tags needs some room even with no responders.
+- **Does a count take room under `max_held`?** Yes, 1 for each, whatever its value. The ticket for `count` doesn't mention the limit, but a loop could otherwise add counts without end, against rule 11. So a `count` that wouldn't fit isn't carried out, and the run fails with `OutOfRoom`.
 
 ## Rules that must always hold
 1. A search tags every stored word that matches under the mask, and no other.
@@ -24,6 +25,8 @@ None is open. SPEC.md is a brief, so these were decided here.
 13. Adding in the responders changes only their totals and carry bits, and leaves just those words tagged.
 14. An empty slot never responds, whatever the condition or the instructions.
 15. A condition, or an addition in the responders, gives back all the room that it took under `max_held`.
+16. Each count is exactly the number of responders at that moment. An outcome has one for each `count` that its run carried out, in order, even if the run stopped at a limit.
+17. Counting changes no word, tag, group or kept set.
 
 ## Other rules
 - A write doesn't change which words are tagged, even if they no longer match.
