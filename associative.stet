@@ -25,7 +25,8 @@ pub const anything: Pattern = patterns.anything
 pub data Passes { compares: Int = 0, writes: Int = 0 }
 
 // The records are in the order that the program selected them, as they were at that moment.
-pub data Outcome { selected: List<u64> = [], passes: Passes = Passes {} }
+// There's a count of the responders for each `count` that was carried out, in that order.
+pub data Outcome { selected: List<u64> = [], passes: Passes = Passes {}, counts: List<Int> = [] }
 
 // What the program had done to the machine stays done.
 pub data OutOfSteps { max_steps: Size, so_far: Outcome }
@@ -82,6 +83,7 @@ internal spec fn Machine.shows(self, outcome: Outcome, state: State) -> Bool {
   @contents() == state.words
     and @tagged() == state.tagged
     and outcome.selected == state.selected
+    and outcome.counts == state.counts
     and outcome.passes.compares == state.compares
     and outcome.passes.writes == state.writes
 }
@@ -125,7 +127,7 @@ pub fn Machine.responder_count(self) -> Int {
 // Runs a program until it passes its last instruction. A program can loop forever, so if you don't
 // trust it, set max_steps to the most instructions that it may run. To limit its memory, set
 // max_held to the most records that it may hold, which are those that it has selected, those in
-// groups that are set aside and those whose tags are kept.
+// groups that are set aside and those whose tags are kept. Each count takes the room of one.
 pub fn Machine.run(
   edit self,
   program: [u8],
@@ -176,7 +178,7 @@ pub fn Machine.run(
 
   code = instructions.decode(program)
   var outcome = Outcome {}, aside = SetAside.new(), kept = Kept.new(), at = 0, steps = 0
-  var held = 0  // Counting takes time, so it's only done if there's a limit.
+  var held = 0  // Keeping track takes time, so it's only done if there's a limit.
   while at < code.size {
     invariant @state(outcome, aside, kept, at) == start.after(code, steps)
     invariant aside.fits(@memory) and kept.fits(@memory)
@@ -190,7 +192,8 @@ pub fn Machine.run(
 
     // So the lists that last from one step to the next can't keep growing.
     invariant if max_held is some(limit) {
-      outcome.selected.size + aside.entry_count() + kept.entry_count() <= limit
+      outcome.selected.size + outcome.counts.size + aside.entry_count() + kept.entry_count()
+        <= limit
     }
 
     decreases (max_steps else Int.max_value()) - steps
@@ -222,6 +225,7 @@ spec fn Machine.state(self, outcome: Outcome, aside: SetAside, kept: Kept, at: I
     kept: kept.sets(),
     next: at,
     selected: outcome.selected,
+    counts: outcome.counts,
     compares: outcome.passes.compares,
     writes: outcome.passes.writes,
   }
@@ -262,6 +266,7 @@ fn Machine.execute(
     :keep_first => @memory.keep_first()
     :read_next => if @memory.read_next() is some(word) { outcome.selected.push(word) }
     :read_all => @memory.read_all(edit outcome.selected)
+    :count => outcome.counts.push(@memory.responder_count())
     :jump(distance) => return at + distance
     :jump_if_any(distance) => if @memory.has_responders() { return at + distance }
     :jump_if_none(distance) => if not @memory.has_responders() { return at + distance }
@@ -297,6 +302,7 @@ fn Machine.change_in_held(
     :split(pattern) => @memory.split_size(pattern)
     :read_next => Int(@memory.has_responders())
     :read_all => @memory.responder_count()
+    :count => 1
     :resume => -aside.last_size()
     :resume_within(count) => if is_split_within(aside, count, at) { -aside.last_size() } else { 0 }
     :keep_tags => max(@memory.responder_count(), 1)
@@ -315,7 +321,7 @@ fn Passes.count(edit self, instruction: Instruction) {
   match instruction {
     :search(_) | :narrow(_) | :prefer(_) | :split(_) | :exclude(_) => @compares += 1
     :write(_) | :erase => @writes += 1
-    :keep_first | :read_next | :read_all => {}
+    :keep_first | :read_next | :read_all | :count => {}
     :jump(_) | :jump_if_any(_) | :jump_if_none(_) | :resume | :resume_within(_) => {}
     :keep_tags | :recall_tags | :invert_tags | :drop_tags => {}
   }

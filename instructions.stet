@@ -24,6 +24,7 @@ pub type Instruction =
   | keep_first        // Untags every responder but the first.
   | read_next         // Selects the first responder, if there is one, and untags it.
   | read_all          // Selects every responder, in storage order, and leaves them tagged.
+  | count             // Reports how many responders there are.
   | jump(i32)
   | jump_if_any(i32)  // Jumps if there's a responder.
   | jump_if_none(i32)
@@ -70,6 +71,7 @@ fn bytes_of(instruction: Instruction) -> List<u8> {
     :keep_first => [0x20]
     :read_next => [0x21]
     :read_all => [0x22]
+    :count => [0x23]
     :jump(distance) => with_number(0x30, u32.wrap(distance))
     :jump_if_any(distance) => with_number(0x31, u32.wrap(distance))
     :jump_if_none(distance) => with_number(0x32, u32.wrap(distance))
@@ -169,6 +171,7 @@ fn read_instruction(edit input: Cursor) -> Instruction? fails cursor.Error {
     0x20 => :keep_first
     0x21 => :read_next
     0x22 => :read_all
+    0x23 => :count
     0x30 => :jump(i32.wrap(input.le32()))
     0x31 => :jump_if_any(i32.wrap(input.le32()))
     0x32 => :jump_if_none(i32.wrap(input.le32()))

@@ -16,6 +16,7 @@ test "every instruction's bytes, worked by hand" {
     (:keep_first, [0x20]),
     (:read_next, [0x21]),
     (:read_all, [0x22]),
+    (:count, [0x23]),
     (:jump(1), [0x30, 1, 0, 0, 0]),
     (:jump_if_any(0), [0x31, 0, 0, 0, 0]),
     (:jump_if_none(1), [0x32, 1, 0, 0, 0]),

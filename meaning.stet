@@ -128,6 +128,7 @@ pub spec data State {
   kept: List<List<Int>> = [],
   next: Int = 0,
   selected: List<u64> = [],
+  counts: List<Int> = [],
   compares: Int = 0,
   writes: Int = 0,
 }
@@ -162,6 +163,7 @@ pub spec fn State.step(self, instruction: Instruction) -> State {
       State { ..moved, selected: @selected + words_in(@words, @tagged[..1]), tagged: @tagged[1..] }
     }
     :read_all => State { ..moved, selected: @selected + words_in(@words, @tagged) }
+    :count => State { ..moved, counts: @counts + [@tagged.size] }
     :jump(distance) => State { ..self, next: @next + distance }
     :jump_if_any(distance) => if @tagged.is_empty() {
       moved
@@ -219,8 +221,11 @@ pub spec fn words_waiting(stack: [Waiting]) -> Int { stack.sum(group => group.sl
 // A set with no words still takes room.
 pub spec fn words_kept(sets: [List<Int>]) -> Int { sets.sum(slots => max(slots.size, 1)) }
 
-// A run holds each record that it has selected, and each word of each group and each kept set.
-pub spec fn State.held(self) -> Int { @selected.size + words_waiting(@stack) + words_kept(@kept) }
+// A run holds each record that it has selected, each count that it has made, and each word of each
+// group and each kept set.
+pub spec fn State.held(self) -> Int {
+  @selected.size + @counts.size + words_waiting(@stack) + words_kept(@kept)
+}
 
 // True if there's no limit, or the run holds no more than that at any point in these steps.
 pub spec fn State.has_room(self, program: [Instruction], steps: Int, max_held: Size?) -> Bool {
@@ -248,6 +253,7 @@ pub spec fn State.followed_by(self, run: State) -> State {
     kept: @kept + run.kept,
     next: @next + run.next,
     selected: @selected + run.selected,
+    counts: @counts + run.counts,
     compares: @compares + run.compares,
     writes: @writes + run.writes,
   }

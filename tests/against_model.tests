@@ -71,6 +71,8 @@ fn random_instruction(edit rng: random.Rng, pattern: Pattern) -> Instruction {
     :keep_first,
     :read_next,
     :read_all,
+    :count,
+    :count,
     :jump(distance),
     :jump_if_any(distance),
     :jump_if_none(distance),

@@ -125,6 +125,7 @@ pub fn Model.run(
         @slots[index].is_tagged = false
       }
       :read_all => outcome.selected.extend(@responders())
+      :count => outcome.counts.push(@slots.count(slot => slot.is_tagged))
       :jump(distance) => next = at + distance
       :jump_if_any(distance) => if first is not none { next = at + distance }
       :jump_if_none(distance) => if first is none { next = at + distance }
@@ -143,7 +144,8 @@ pub fn Model.run(
     // An instruction that took too much room is undone.
     waiting = (hidden + groups).sum(group => group.members.count(is_member => is_member))
     in_sets = (hidden_kept + kept).sum(members => max(members.count(is_member => is_member), 1))
-    if max_held is some(limit) and outcome.selected.size + waiting + in_sets > limit {
+    reported = outcome.selected.size + outcome.counts.size
+    if max_held is some(limit) and reported + waiting + in_sets > limit {
       @slots = before.0
       return (before.1, :out_of_room)
     }
