@@ -16,11 +16,16 @@ const splitting_loop: List<Instruction> = [:search(anything), :split(odd), :jump
 const bytes_per_record = 300
 const bytes_with_both = 350
 
-data Report { had_room: Bool, selected: Size, compares: Int }
+data Report { had_room: Bool, selected: Size, compares: Int, counts: Size = 0 }
 data WrongAnswer { job: Text, found: Report }
 
 fn report(outcome: Outcome, had_room: Bool) -> Report {
-  Report { had_room, selected: outcome.selected.size, compares: outcome.passes.compares }
+  Report {
+    had_room,
+    selected: outcome.selected.size,
+    compares: outcome.passes.compares,
+    counts: outcome.counts.size,
+  }
 }
 
 // Runs the program on the numbers below `words`.
@@ -97,6 +102,16 @@ fn main() {
       had_room: false,
       selected: 0,
       compares: max_held + 1,
+    })
+  }
+
+  counting_loop: List<Instruction> = [:search(anything), :count, :jump(-1)]
+  for words in 0..2 {
+    check("counts of {words}", words, counting_loop, max_held, bytes_per_record * max_held, Report {
+      had_room: false,
+      selected: 0,
+      compares: 1,
+      counts: max_held,
     })
   }
 

@@ -1,7 +1,7 @@
 // Runs each kind of program on a million words, checks its answer against plain code, and prints
 // how long the machine took.
 
-import associative { Condition, Field, Instruction, Machine, anything, encode }
+import associative { Condition, Field, Instruction, Machine, Outcome, Passes, anything, encode }
 import random
 import associative/routines
 
@@ -17,7 +17,7 @@ fn check(job: Str, found: [u64], expected: [u64]) {
   if found != expected { fail WrongAnswer { job } }
 }
 
-fn timed(edit machine: Machine, job: Str, program: [Instruction]) -> List<u64> {
+fn timed(edit machine: Machine, job: Str, program: [Instruction]) -> Outcome {
   bytes = encode(program)
   start = Clock.monotonic()
   outcome = machine.run(bytes)
@@ -25,11 +25,11 @@ fn timed(edit machine: Machine, job: Str, program: [Instruction]) -> List<u64> {
   Console.print(
     "{job}: {elapsed}, {outcome.passes.compares} compares, {outcome.passes.writes} writes"
   )
-  outcome.selected
+  outcome
 }
 
 fn check_selects(edit machine: Machine, job: Str, program: [Instruction], expected: [u64]) {
-  check(job, timed(edit machine, job, program), expected)
+  check(job, timed(edit machine, job, program).selected, expected)
 }
 
 fn choosing(condition: Condition) -> List<Instruction> {
@@ -84,6 +84,25 @@ fn check_even_numbers() {
   )
   check("even numbers", outcome.selected, List.filled_by(499_500, n => u64(1000 + 2 * n)))
   if outcome.passes.compares != 130 { fail WrongAnswer { job: "even numbers' compares" } }
+}
+
+fn check_counts() {
+  var machine = Machine.new()
+  machine.load(List.filled_by(word_count, n => u64(n)))
+  program = [:search(anything), :count, :narrow(Field { start: 0, width: 1 }.holding(1)), :count]
+    + routines.choose(:number(whole_word, :less, 1000))
+    + [:count]
+  expected = Outcome { passes: Passes { compares: 66 }, counts: [1_048_576, 524_288, 500] }
+  if machine.run(encode(program)) != expected { fail WrongAnswer { job: "three counts" } }
+
+  _ = machine.run(encode([:search(anything)]))
+  once = timed(edit machine, "count all", [:count])
+  if once.counts != [word_count] { fail WrongAnswer { job: "count all" } }
+
+  stepped = timed(edit machine, "count at each step", [:count, :read_next, :jump_if_any(-2)])
+  if stepped.counts != List.filled_by(word_count, n => word_count - n) {
+    fail WrongAnswer { job: "count at each step" }
+  }
 }
 
 // The carry bit is just above the total, so the two hold the whole sum.
@@ -142,4 +161,5 @@ fn main() {
 
   check_conditions(words)
   check_even_numbers()
+  check_counts()
 }
