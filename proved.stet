@@ -121,16 +121,21 @@ pub fn run_untrusted(edit machine: Machine, bytes: [u8], max_steps: Size) -> Out
   machine.run(bytes, max_steps)
 }
 
-// However a run ends, it hands back no more records than max_held.
+// However a run ends, it hands back no more records and counts than max_held.
 pub fn run_in_little_room(
   edit machine: Machine,
   bytes: [u8],
   max_steps: Size?,
   max_held: Size,
 ) -> Outcome {
-  claim if succeeds { result.selected.size <= max_held }
-  claim if fails OutOfSteps(stop) { stop.so_far.selected.size <= max_held }
-  claim if fails OutOfRoom(stop) { stop.so_far.selected.size <= max_held }
+  claim if succeeds { result.selected.size + result.counts.size <= max_held }
+  claim if fails OutOfSteps(stop) {
+    stop.so_far.selected.size + stop.so_far.counts.size <= max_held
+  }
+
+  claim if fails OutOfRoom(stop) {
+    stop.so_far.selected.size + stop.so_far.counts.size <= max_held
+  }
 
   machine.run(bytes, max_steps, max_held)
 }

@@ -100,6 +100,7 @@ internal proof fn traced_routine_has_no_jump(routine: [Instruction], room: Int) 
 spec fn has_outline(state: State, trace: Trace, responders: Int, room: Int) -> Bool {
   state.stack == []
     and state.selected == []
+    and state.counts == []
     and state.compares == trace.compares
     and state.writes == trace.writes
     and state.kept.size == trace.kept.size
