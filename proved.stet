@@ -105,6 +105,61 @@ spec fn is_read_only(program: [Instruction]) -> Bool {
   every instruction in program { instruction is not :write(_) | :erase }
 }
 
+// ## Counting
+
+// A count is the number of responders. It takes no pass, selects nothing and changes no word or
+// tag.
+pub fn count_responders(edit machine: Machine) -> Outcome {
+  claim succeeds and result == Outcome { counts: [old machine.responder_count()] }
+  claim machine.contents() == old machine.contents() and machine.tagged() == old machine.tagged()
+
+  run_to_end(edit machine, [:count], proof_only(Steps { count: 1 }))
+}
+
+// It never promises a record that can't be read, or misses one that can.
+pub fn count_and_read(edit machine: Machine) -> Outcome {
+  claim succeeds and result.counts == [result.selected.size]
+
+  run_to_end(edit machine, [:count, :read_all], proof_only(Steps { count: 2 }))
+}
+
+// Wherever a count stands, and however the run got there, it adds one count and goes on to the next
+// instruction. Nothing else changes, so no group or kept set does. No other step changes the
+// counts.
+pub proof fn counting_is_the_same_anywhere(machine: Machine, program: [Instruction], steps: Size) {
+  spec reached = machine.plain().after(program, steps)
+  spec stepped = machine.plain().after(program, steps + 1)
+  claim if program.get(reached.next) is some(:count) {
+    stepped == meaning.State {
+      ..reached,
+      next: reached.next + 1,
+      counts: reached.counts + [reached.tagged.size],
+    }
+  } else {
+    stepped.counts == reached.counts
+  }
+}
+
+// A program with no count reports none, whatever earlier runs did.
+pub fn run_without_counting(
+  edit machine: Machine,
+  bytes: [u8],
+  max_steps: Size?,
+  max_held: Size?,
+) -> Outcome {
+  claim if succeeds and associative.decode(bytes) returns code and not code.has(:count) {
+    result.counts == []
+  }
+
+  proof if associative.decode(bytes) returns code and not code.has(:count) {
+    prove every steps: Int { machine.plain().after(code, steps).counts == [] } by {
+      counts_are_kept(machine.plain(), code, steps)
+    }
+  }
+
+  machine.run(bytes, max_steps, max_held)
+}
+
 // ## Bytes
 
 // Decoding undoes encoding, for every program whose jumps stay inside it.
@@ -469,6 +524,13 @@ proof fn words_are_kept(start: meaning.State, program: [Instruction], steps: Int
   claim start.after(program, steps).words == start.words
 
   if steps > 0 { words_are_kept(start, program, steps - 1) }
+}
+
+proof fn counts_are_kept(start: meaning.State, program: [Instruction], steps: Int) {
+  require not program.has(:count)
+  claim start.after(program, steps).counts == start.counts
+
+  if steps > 0 { counts_are_kept(start, program, steps - 1) }
 }
 
 proof fn first_load_is_in_order(words: [u64?], records: [u64]) {
