@@ -225,7 +225,7 @@ pub fn sort_responders(edit machine: Machine, field: Field) -> Outcome {
   spec responders = old machine.tagged()
   spec order = routines.sort_order(words, responders, field, 0)
   claim meaning.is_sorted_from(words, responders, field, order)
-  claim succeeds and result.selected == meaning.words_in(words, order)
+  claim succeeds and result.selected == meaning.words_in(words, order) and result.counts == []
   claim succeeds
     and result.passes.compares == meaning.compares_to_sort(words, responders, field)
     and result.passes.writes == 0
@@ -256,7 +256,10 @@ pub fn add_fields(
   }
 
   claim if succeeds {
-    result.selected == [] and result.passes.compares == passes and result.passes.writes == passes
+    result.selected == []
+      and result.counts == []
+      and result.passes.compares == passes
+      and result.passes.writes == passes
   }
 
   program = routines.add(addend, total, carry, among)
@@ -292,7 +295,10 @@ pub fn add_in_responders(
   }
 
   claim if succeeds {
-    result.selected == [] and result.passes.compares == passes and result.passes.writes == passes
+    result.selected == []
+      and result.counts == []
+      and result.passes.compares == passes
+      and result.passes.writes == passes
   }
 
   program = routines.add_in_responders(addend, total, carry)
@@ -316,6 +322,7 @@ pub fn choose_responders(edit machine: Machine, condition: Condition, max_held: 
 
   claim succeeds
     and result.selected == []
+    and result.counts == []
     and result.passes.writes == 0
     and result.passes.compares == meaning.compares_to_choose(condition)
 

@@ -37,6 +37,7 @@ internal proof fn rules_are_run(
 
   claim end.next == state.next + 2 * count
     and end.selected == state.selected
+    and end.counts == state.counts
     and end.stack == state.stack
   claim end.compares == state.compares + count and end.writes == state.writes + count
   claim end.words.size == state.words.size and every slot, content in state.words {

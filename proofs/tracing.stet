@@ -181,7 +181,10 @@ internal proof fn traces_are_run(start: State, routine: [Instruction], room: Int
 
   require start == start.afresh(), is_traceable(routine, room)
 
-  claim end.next == routine.size and end.selected == [] and end.words.size == start.words.size
+  claim end.next == routine.size
+    and end.selected == []
+    and end.counts == []
+    and end.words.size == start.words.size
   claim end.compares == outline(routine, room).compares
     and end.writes == outline(routine, room).writes
   claim every slot: Int {
