@@ -504,6 +504,7 @@ proof fn room_lasts(
     start.has_room(program, steps, limit)
   claim start.after(program, other).held() <= limit
 
+  // Once the run has ended, what it holds doesn't change.
   if other > steps { end_is_final(start, program, steps, other) }
 }
 

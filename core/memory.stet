@@ -527,6 +527,8 @@ inline fn keep_matches(
     invariant kept <= at and responders.size == old responders.size
     invariant every i in kept..responders.size { responders[i] == (old responders)[i] }
     invariant is_part_of(responders[..kept], (old responders)[..at])
+
+    // What has been saved also comes from the blocks that are done.
     invariant is_part_of(others[old others.size..], (old responders)[..at])
 
     // The matches so far overwrite the start of the list, so with none it's as it was.

@@ -89,7 +89,7 @@ proof fn prefix_decides(words: [u64?], a: Int, b: Int, field: Field, depth: Int)
 
   if depth < field.width {
     prefix_grows(words, a, field, depth)
-    prefix_grows(words, b, field, depth)
+    prefix_grows(words, b, field, depth)  // Both prefixes gain a bit.
     prefix_decides(words, a, b, field, depth + 1)
   } else {
     unfold prefix(words, a, field, depth)

@@ -30,6 +30,8 @@ internal proof fn routine_runs_alone(
 
   if not meaning.stands_at(program, reached.next, routine) { return }
   if steps > 0 and reached.afresh().after(routine, steps - 1).next == routine.size { return }
+
+  // None of the routine's groups is waiting when it's reached, or when it ends.
   own_groups_stay_on_top(first, program, steps_before, reached.next, routine)
   own_groups_stay_on_top(reached.afresh(), routine, steps, 0, routine)
   steps_are_followed(reached, program, routine, steps)

@@ -123,7 +123,7 @@ proof fn cell_has_crossed(start: Block, block: Block, at: Int, bit: Int) {
   prove mixed(bit, at % 64, 1) == bit and mixed(at % 64, bit, 1) == at % 64
 
   unfold cell(start, at / 64, at % 64, bit)
-  unfold cell(start, at / 64, bit, at % 64)
+  unfold cell(start, at / 64, bit, at % 64)  // The same, the other way round.
 }
 
 spec fn are_low_halves(mask: u64, side: Int) -> Bool {

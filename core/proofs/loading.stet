@@ -156,7 +156,7 @@ proof fn record_is_placed(
   prove every at in 0..block_slots {
     has(filled, at) == (has(filled_before, at) or at == here)
   } by {
-    set_bit_if(filled_before[lane], row, true)
+    set_bit_if(filled_before[lane], row, true)  // Only this row's bit is new.
     unfold has(filled, at)
   }
 
