@@ -1,5 +1,5 @@
 # associative
-A computer that finds its data by content, as a Stet package. It has no data addresses. An instruction compares a masked pattern with every stored 64-bit word and tags those that match, the *responders*, and another rewrites chosen bits in all of them together. You give it records and instruction bytes, and get back the selected records and a count of the passes.
+A computer that finds its data by content, as a Stet package. It has no data addresses. An instruction compares a masked pattern with every stored 64-bit word and tags those that match, the *responders*, and another rewrites chosen bits in all of them together. You give it records and instruction bytes, and get back the selected records, any counts of responders, and the number of passes.
 
 ## Using it
 Add it to your program with `stet add DIR lab/associative`, where DIR is this folder.
@@ -27,7 +27,7 @@ demo/main.stet scores a race by adding, erasing, stepping, finding a minimum and
 | Call | What it does |
 |-|-|
 | `machine.load(records)` | Puts each record in the first empty slot, untagged. Memory grows as needed. |
-| `machine.run(bytes)` | Runs a program to its end, and returns `selected` and `passes`. Bytes that aren't a program fail with `InvalidProgram`. Words and tags last from one run to the next. |
+| `machine.run(bytes)` | Runs a program to its end, and returns `selected`, `counts` and `passes`. Bytes that aren't a program fail with `InvalidProgram`. Words and tags last from one run to the next. |
 | `machine.run(bytes, max_steps: n)` | For a program that might loop forever. After n instructions it fails with `OutOfSteps`, which holds the outcome so far. Nothing is undone. |
 | `machine.run(bytes, max_held: n)` | For a program that might use up your memory. An instruction that would have the run hold more than n records isn't carried out, and the run fails with `OutOfRoom`, which has the limit and the outcome so far. Nothing earlier is undone. If `max_steps` is used up at the same instruction, the failure is `OutOfSteps`. |
 | `records()`, `record_count()`, `responder_count()` | Look at the machine without running a pass. `responder_count()` counts afresh each time, so to step from your own loop, run `read_next` until it selects nothing. |
@@ -36,12 +36,12 @@ demo/main.stet scores a race by adding, erasing, stepping, finding a minimum and
 
 **If you don't trust the bytes, set both limits.** `max_steps` alone doesn't limit memory, and running out of it ends the calling program. `max_held` alone doesn't stop an endless loop that stays within it.
 
-A run *holds* each record that it has selected, once for each time, each word in each group that's set aside, and each word in each set that `keep_tags` has kept. A group counts at the size that it had when it was set aside, until it's resumed. So does a kept set until it's dropped, and an empty one counts as 1. Responders don't count, and every run starts at zero.
+A run *holds* each record that it has selected, once for each time, each word in each group that's set aside, and each word in each set that `keep_tags` has kept. A group counts at the size that it had when it was set aside, until it's resumed. So does a kept set until it's dropped, and an empty one counts as 1. Each entry in `counts` is held as one record, whatever its value. Responders don't count, and every run starts at zero.
 
-**A held record costs at most 300 bytes.** The worst is a word that's a group by itself, which takes 88 bytes, in lists that have up to three times that room while they double. A kept set of one word takes about 110. A selected record takes 8, or 24 at worst, and the words of a large group or set as little as a bit each. The groups' lists keep their room once they've grown, so if a program both splits and keeps tags, allow 350 bytes for each record of `max_held`. Apart from those, a run needs its decoded program, and under a byte for each slot in the machine.
+**A held record costs at most 300 bytes.** The worst is a word that's a group by itself, which takes 88 bytes, in lists that have up to three times that room while they double. A kept set of one word takes about 110. A selected record or a count takes 8, or 24 at worst, and the words of a large group or set as little as a bit each. The groups' lists keep their room once they've grown, so if a program both splits and keeps tags, allow 350 bytes for each record of `max_held`. Apart from those, a run needs its decoded program, and under a byte for each slot in the machine.
 
 ## Instructions
-An instruction is its opcode byte and then its operand. A *pattern* is 8 bytes of bits and then 8 of mask, and bits outside the mask are ignored. A *distance* is a signed 4-byte count of instructions from the jump itself, and may reach just past the last one, which ends the run. A *count* is 4 bytes, unsigned. Numbers are little-endian. Empty slots never match.
+An instruction is its opcode byte and then its operand. A *pattern* is 8 bytes of bits and then 8 of mask, and bits outside the mask are ignored. A *distance* is a signed 4-byte count of instructions from the jump itself, and may reach just past the last one, which ends the run. The operand of `resume_within` is 4 bytes, unsigned. Numbers are little-endian. Empty slots never match.
 
 | Opcode | Instruction | Pass | What it does |
 |-|-|-|-|
@@ -55,17 +55,44 @@ An instruction is its opcode byte and then its operand. A *pattern* is 8 bytes o
 | 20 | `keep_first` | | Untags every responder but the first. |
 | 21 | `read_next` | | Selects the first responder, if there is one, and untags it. |
 | 22 | `read_all` | | Selects every responder, in storage order, and leaves them tagged. |
+| 23 | `count` | | Adds the number of responders, which may be 0, to the outcome's `counts`. It changes nothing else. |
 | 30 | `jump(distance)` | | Jumps. |
 | 31 | `jump_if_any(distance)` | | Jumps if there's a responder. |
 | 32 | `jump_if_none(distance)` | | Jumps if there's none. |
 | 33 | `resume` | | Makes the group that was set aside last the responders, and goes back to just after its `split`. With no group left, it does nothing. |
-| 34 | `resume_within(count)` | | As `resume`, but only if that group's `split` is among the `count` instructions just before this one. Otherwise it does nothing, and the group stays set aside. |
+| 34 | `resume_within(n)` | | As `resume`, but only if that group's `split` is among the n instructions just before this one. Otherwise it does nothing, and the group stays set aside. |
 | 40 | `keep_tags` | | Keeps the set of responders, on top of any sets that were kept earlier, and leaves them tagged. |
 | 41 | `recall_tags` | | Makes the words of the top set the responders. The set stays kept. |
 | 42 | `invert_tags` | | Makes those words of the top set that aren't tagged the responders. The set stays kept. |
 | 43 | `drop_tags` | | Drops the top set, and changes no tag. |
 
 Opcodes are in hex. `[:read_next, :jump_if_any(-1)]` steps through the responders. With no set kept, 41 to 43 do nothing. Kept sets are apart from groups, never bring back a word that has been erased, and are dropped when the run ends.
+
+### Counting
+`counts` has an entry for each time that a `count` was carried out, in that order, and every run starts a new list. Words that are only in a group or a kept set aren't responders, so they aren't counted. If a run stops at a limit, the outcome so far has the counts until then. This counts the items in three price bands in one run.
+
+```stet
+import lab/associative { Field, Machine, anything, encode }
+import lab/associative/routines
+
+const price = Field { start: 0, width: 16 }
+
+fn main() {
+  var machine = Machine.new()
+  prices: List<u64> = [999, 1000, 4999, 5000, 65535, 2500]
+  machine.load(prices.map(amount => price.pack(amount)))
+
+  program = [:search(anything), :keep_tags]
+    + routines.choose(:number(price, :less, 1000))
+    + [:count, :recall_tags]
+    + routines.choose(:range(price, 1000, 4999))
+    + [:count, :recall_tags]
+    + routines.choose(:number(price, :at_least, 5000))
+    + [:count]
+  outcome = machine.run(encode(program))
+  Console.print("{outcome.counts}")  // [1, 3, 2]
+}
+```
 
 ## Routines
 These return lists of the instructions above, to join with your own.
@@ -131,11 +158,13 @@ Words are stored as 64 bit columns. A pass reads only the columns in its mask, 5
 | Choose a range of a 16-bit field | 1 ms |
 | Choose a range of all 64 bits | 6 ms |
 | Compare two 31-bit fields | 3 ms |
+| Count them all | 0.01 ms |
 | Read them all | 4 ms |
 | Step through them all | 80 ms |
+| The same, with a `count` at each step | 3 s |
 | Sort by all 64 bits, in 46 million passes | 0.8 s |
 
-With `max_held`, each `split` is sized before it's carried out, so a sort takes up to twice as long.
+With `max_held`, each `split` is sized before it's carried out, so a sort takes up to twice as long. A `count` looks afresh at each block that has responders, so programs that don't count pay nothing for it.
 
 ## What's proved
 meaning.stet describes a plain machine, which keeps a list of words and follows the table of instructions above. The real one, with its bit columns, is proved against it for every memory and every program. proved.stet has the rules that span several calls, and `stet prove --list-claims` lists them all.
@@ -144,9 +173,10 @@ meaning.stet describes a plain machine, which keeps a list of words and follows 
 - A search tags just the stored words that match. No instruction ever leaves an empty slot tagged, whatever its mask.
 - A write sets the masked bits of tagged words, and changes no other bit, word or tag.
 - Stepping with `[:read_next, :jump_if_any(-1)]` selects each responder exactly once, in storage order.
-- A run leaves the words and tags that the plain machine does, with the same selected records and pass counts. It fails with `OutOfSteps` just when that hasn't ended or run out of room after `max_steps`.
+- Each count is exactly the number of responders at that moment, wherever it stands. It takes one step and no pass, selects nothing, and changes no word, tag, group or kept set. No other instruction adds or changes a count, and every run starts with none.
+- A run leaves the words and tags that the plain machine does, with the same selected records, counts and passes, even if it stops at a limit. It fails with `OutOfSteps` just when that hasn't ended or run out of room after `max_steps`.
 - A run never holds more than `max_held`. It fails with `OutOfRoom` just when it has a step left and that step would hold more, and leaves everything as it was before that step. Otherwise the limit changes nothing.
-- Between instructions, the lists of selected records, of groups and of kept sets never have more than `max_held` entries, whatever the bytes. What that comes to in bytes is only measured.
+- Between instructions, the lists of selected records, of counts, of groups and of kept sets never have more than `max_held` entries, whatever the bytes. What that comes to in bytes is only measured.
 - `load` puts each record in the first empty slot, untagged, and overwrites no word. A program that neither writes nor erases changes no word. `records()`, `record_count()` and `responder_count()` report what's there.
 - `load` always ends without a panic, and so does a run with `max_steps`, whatever its bytes, as long as memory lasts. A run without `max_steps` stops when the plain machine does or when it's out of room, and can only panic if that's still going after 2^63 instructions.
 
@@ -161,6 +191,7 @@ meaning.stet describes a plain machine, which keeps a list of words and follows 
 - `add_in_responders` does that to the responders, changes no other word, and leaves just those words tagged. It accepts the same layouts.
 - `choose` leaves tagged just those responders for which ordinary arithmetic says that the condition is true. It changes no word and selects nothing.
 - Those two never run out of room if they're given what's stated above.
+- No routine adds a count.
 - Each routine takes exactly the passes that the tables above give, except that a sort with no responders takes a compare for each bit.
 - Wherever it stands in a program, and however the run got to its first instruction, each routine does step for step what it would in a run of its own. It runs none of your instructions, goes on to the next one, and leaves your groups and kept sets as they were, with none of its own.
 - `get` returns just a field's bits. A value that's packed into a field is read back from it, and sets no bit outside it.
