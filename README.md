@@ -34,7 +34,7 @@ demo/main.stet scores a race by adding, erasing, stepping, finding a minimum and
 | `encode(instructions)`, `decode(bytes)` | Convert between instructions and their bytes. |
 | `Field { start, width }` | Names some bits of a word as an unsigned number, with `pack(value)`, `get(word)` and the pattern `holding(value)`. A field outside the word, or a value too large for it, panics. |
 
-**If you don't trust the bytes, set both limits.** `max_steps` alone doesn't limit memory, and running out of it ends the calling program. `max_held` alone doesn't stop an endless loop that stays within it.
+**If you don't trust the bytes, set both limits, and limit their length yourself.** `max_steps` alone doesn't limit memory, and running out of memory ends the calling program. `max_held` alone doesn't stop an endless loop that stays within it. Neither limit covers decoding, which can take about 25 bytes of memory for each byte of the program.
 
 A run *holds* each record that it has selected, once for each time, each word in each group that's set aside, and each word in each set that `keep_tags` has kept. A group counts at the size that it had when it was set aside, until it's resumed. So does a kept set until it's dropped, and an empty one counts as 1. Each entry in `counts` is held as one record, whatever its value. Responders don't count, and every run starts at zero.
 
@@ -174,11 +174,12 @@ meaning.stet describes a plain machine, which keeps a list of words and follows 
 - A write sets the masked bits of tagged words, and changes no other bit, word or tag.
 - Stepping with `[:read_next, :jump_if_any(-1)]` selects each responder exactly once, in storage order.
 - Each count is exactly the number of responders at that moment, wherever it stands. It takes one step and no pass, selects nothing, and changes no word, tag, group or kept set. No other instruction adds or changes a count, and every run starts with none.
-- A run leaves the words and tags that the plain machine does, with the same selected records, counts and passes, even if it stops at a limit. It fails with `OutOfSteps` just when that hasn't ended or run out of room after `max_steps`.
+- A run leaves the words and tags that the plain machine does, with the same selected records, counts and passes, even if it stops at a limit.
+- A run fails with `OutOfSteps` just when it has taken `max_steps` steps and the program hasn't ended.
 - A run never holds more than `max_held`. It fails with `OutOfRoom` just when it has a step left and that step would hold more, and leaves everything as it was before that step. Otherwise the limit changes nothing.
 - Between instructions, the lists of selected records, of counts, of groups and of kept sets never have more than `max_held` entries, whatever the bytes. What that comes to in bytes is only measured.
 - `load` puts each record in the first empty slot, untagged, and overwrites no word. A program that neither writes nor erases changes no word. `records()`, `record_count()` and `responder_count()` report what's there.
-- `load` always ends without a panic, and so does a run with `max_steps`, whatever its bytes, as long as memory lasts. A run without `max_steps` stops when the plain machine does or when it's out of room, and can only panic if that's still going after 2^63 instructions.
+- `load` always ends without a panic, and so does a run with `max_steps`, whatever its bytes. Without `max_steps`, a run goes on until the program ends or it's out of room, and can only panic after 2^63 instructions.
 
 **Bytes**
 - Decoding any bytes ends without a panic. It accepts the encoding of every program whose jumps stay inside it, and returns that program. It accepts nothing else.
@@ -190,14 +191,14 @@ meaning.stet describes a plain machine, which keeps a list of words and follows 
 - `add` leaves the whole sum in the total and the carry bit of every word that matches, and changes no other bit. It accepts every layout in which no bit is shared and the addend is no wider than the total, and no other.
 - `add_in_responders` does that to the responders, changes no other word, and leaves just those words tagged. It accepts the same layouts.
 - `choose` leaves tagged just those responders for which ordinary arithmetic says that the condition is true. It changes no word and selects nothing.
-- Those two never run out of room if they're given what's stated above.
+- `add_in_responders` and `choose` never run out of room if they have what "Room under `max_held`" says they need.
 - No routine adds a count.
 - Each routine takes exactly the passes that the tables above give, except that a sort with no responders takes a compare for each bit.
 - Wherever it stands in a program, and however the run got to its first instruction, each routine does step for step what it would in a run of its own. It runs none of your instructions, goes on to the next one, and leaves your groups and kept sets as they were, with none of its own.
 - `get` returns just a field's bits. A value that's packed into a field is read back from it, and sets no bit outside it.
 
 **Where the proofs stop**
-- They say nothing of a routine's answer if you jump into the middle of it.
+- A routine's answer is proved only if it runs from its first instruction to its end. If you jump into the middle of it, or a limit stops it partway, the tags may be wrong, and an addition may leave totals that are neither the old number nor the sum.
 - They don't rule out that `choose` overflows the stack, on a condition that's nested deeply enough.
 - They assume the claims of Stet's own libraries, and that memory doesn't run out.
 
