@@ -16,3 +16,17 @@ README.md names each of these gaps, so none is a bug. They're the ones that coul
 2. **Neither limit covers the program's own size.** 10 MB of the byte 23, with `max_steps: 0` and `max_held: 0`, takes about 250 MB to decode. A caller who doesn't trust the bytes has to limit their length too.
 3. **Both limits are off by default.** `[:search(anything), :read_all, :jump(-1)]` on two words took 800 MB in 6 s with only `max_steps` set, at 100 million, and nothing would stop it without that.
 4. **A very deep condition stops the caller, with no error to catch.** `choose` on `:any` nested 1,000,000 deep, as folding a list two at a time would give, overflows the stack. 500,000 deep worked, and one flat `:any` doesn't nest at all.
+
+## 2027-01-07, of 2cd63af
+**No bug found.** This looked where the review above didn't: other targets, many runs on one machine, and a caller's mistakes. It too used a separate program that added the package.
+
+- 300 programs that join `choose`, `count`, `add_in_responders`, `sort`, `erase`, `maximum` and stepping give the same records and compares in a plain build, one without AVX-512, a development build, JavaScript and Wasm. Conditions nested 1,000 deep give the right answer in all five, and in a page in the simulated browser. No real browser was at hand.
+- A million words, used as a priority queue for 20,000 rounds of minimum, erase and load, agree with a heap. Stepping through a million from the caller's own loop takes 0.2 s. 16 tasks that each erase from a copy of one machine, and sort it, all get the right answer.
+- 600,000 runs on one machine, most of them refused or stopped at a limit, stay within 2 MB. Decoding 8 to 17 MB takes about the 25 bytes for each byte that README.md gives, even just past a power of two.
+- The messages and offsets are right for each kind of failure. A field outside the word (even by a later edit), a value too large for its field, a carry of 64 or -1 and a negative limit each panic at the caller's line.
+- Building, encoding and running a flat `:any` take time in proportion to its length, up to 100,000 parts. On a million words, that many `:pattern`s take 7 s, and as many `:number(field, :equal, n)` on 20 bits take 63 s, since each is 20 compares.
+
+### For the owner to decide
+The four gaps above are still open, and the fourth is much nearer than it looked.
+
+5. **In JavaScript and Wasm, `choose` overflows the stack at a depth of a few thousand, not a million.** Begin with a `:range`, wrap it n times as `:any([condition, :pattern(p)])`, and pass it to `choose`. Under node 22 it works at 2,200 and panics at 2,400, and as Wasm it works at 3,000 and panics at 4,000. A page panics at 3,000. Wrapping it as `:not(:all([:pattern(anything), condition]))` works at 1,400 and panics at 1,600 on both. So folding a list of a few thousand ids two at a time works natively, but not in a page. It isn't a bug, since the ticket for conditions asked for 1,000 and README.md says that the stack is the limit, but a browser with a smaller stack may not reach 1,000.
