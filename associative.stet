@@ -133,6 +133,7 @@ pub fn Machine.run(
   program: [u8],
   max_steps: Size? = none,
   max_held: Size? = none,
+  all_or_nothing: Bool = false,
 ) -> Outcome fails InvalidProgram | OutOfSteps | OutOfRoom {
   spec start = (old self).plain()
   claim never panics except [step_count_is_full]

@@ -1,0 +1,68 @@
+import associative {
+  Field, Instruction, Machine, OutOfRoom, OutOfSteps, Outcome, Passes, Pattern, anything, encode,
+}
+import associative/routines
+
+const total = Field { start: 0, width: 8 }
+const addend = Field { start: 8, width: 8 }
+const loaded = total.pack(127) | addend.pack(1)
+
+fn holding(records: [u64]) -> Machine {
+  var machine = Machine.new()
+  machine.load(records)
+  machine
+}
+
+fn addition() -> List<u8> { encode(routines.add(addend, total, carry: 16)) }
+
+test "an addition that runs out of steps is undone, so it can be run again" {
+  (max_steps, compares, writes) = each((34, 17, 17), (60, 30, 30), (65, 33, 32))
+  so_far = Outcome { passes: Passes { compares, writes } }
+  var machine = holding([loaded])
+  expect machine.run(addition(), max_steps, all_or_nothing: true) fails OutOfSteps(stop)
+    and stop == OutOfSteps { max_steps, so_far }
+  expect machine.records() == [loaded] and machine.responder_count() == 0
+
+  expect machine.run(addition(), max_steps: 66, all_or_nothing: true)
+    == Outcome { passes: Passes { compares: 33, writes: 33 } }
+  expect machine.records() == [total.pack(128) | addend.pack(1)]
+}
+
+test "nothing is undone unless the caller asks" {
+  var machine = holding([loaded])
+  expect machine.run(addition(), max_steps: 34) fails OutOfSteps { .. }
+  expect total.get(machine.records()[0]) == 112
+}
+
+fn with_evens_tagged() -> Machine {
+  var machine = holding([1, 2, 3, 4])
+  _ = machine.run(encode([:search(Pattern { bits: 0, mask: 1 })]))
+  machine
+}
+
+const erase_and_rewrite: List<Instruction> = [
+  :erase,
+  :search(anything),
+  :write(Pattern { bits: 8, mask: 8 }),
+  :read_all,
+  :read_all,
+]
+
+test "a run that's out of room gives back the words, the slots and the tags" {
+  var machine = with_evens_tagged()
+  so_far = Outcome { selected: [9, 11], passes: Passes { compares: 1, writes: 2 } }
+  bytes = encode(erase_and_rewrite)
+  expect machine.run(bytes, max_held: 3, all_or_nothing: true) fails OutOfRoom(stop)
+    and stop == OutOfRoom { max_held: 3, so_far }
+  expect machine.run(encode([:read_all])).selected == [2, 4]
+
+  machine.load([5])
+  expect machine.records() == [1, 2, 3, 4, 5]
+}
+
+test "a run that ends keeps its changes" {
+  var machine = with_evens_tagged()
+  expect machine.run(encode(erase_and_rewrite), max_held: 4, all_or_nothing: true).selected
+    == [9, 11, 9, 11]
+  expect machine.records() == [9, 11]
+}
