@@ -80,12 +80,14 @@ internal spec fn Machine.plain(self) -> State { State { words: @contents(), tagg
 
 // True if the machine and an outcome have all that a caller can see of this state.
 internal spec fn Machine.shows(self, outcome: Outcome, state: State) -> Bool {
-  @contents() == state.words
-    and @tagged() == state.tagged
-    and outcome.selected == state.selected
-    and outcome.counts == state.counts
-    and outcome.passes.compares == state.compares
-    and outcome.passes.writes == state.writes
+  @contents() == state.words and @tagged() == state.tagged and outcome.reports(state)
+}
+
+internal spec fn Outcome.reports(self, state: State) -> Bool {
+  @selected == state.selected
+    and @counts == state.counts
+    and @passes.compares == state.compares
+    and @passes.writes == state.writes
 }
 
 pub fn Machine.new() -> Machine {
@@ -149,6 +151,9 @@ pub fn Machine.run(
   claim fails InvalidProgram(_) == (instructions.decode(program) fails _)
   claim if fails InvalidProgram(_) { identical(self, old self) }
 
+  // However an all-or-nothing run fails, the machine is exactly as it was.
+  claim if all_or_nothing and fails { identical(self, old self) }
+
   // It does just what the plain machine does, and stops when that ends or at a limit. It never
   // holds more than max_held.
   claim if succeeds and instructions.decode(program) returns code {
@@ -164,7 +169,8 @@ pub fn Machine.run(
     max_steps == stop.max_steps
       and start.after(code, stop.max_steps).next != code.size
       and start.has_room(code, stop.max_steps, max_held)
-      and @shows(stop.so_far, start.after(code, stop.max_steps))
+      and stop.so_far.reports(start.after(code, stop.max_steps))
+      and (all_or_nothing or @shows(stop.so_far, start.after(code, stop.max_steps)))
   }
 
   // It's only out of room if it had a step left, and that step would have held too much.
@@ -173,7 +179,8 @@ pub fn Machine.run(
       0 <= steps < (max_steps else steps + 1)
         and start.has_room(code, steps, max_held)
         and start.after(code, steps + 1).held() > stop.max_held
-        and @shows(stop.so_far, start.after(code, steps))
+        and stop.so_far.reports(start.after(code, steps))
+        and (all_or_nothing or @shows(stop.so_far, start.after(code, steps)))
     }
   }
 

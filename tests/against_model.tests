@@ -11,17 +11,21 @@ fn expect_same_run(
   max_steps: Size = 30,
   routine_ends: Map<Int, Int> = Map(),
   max_held: Size? = none,
+  all_or_nothing: Bool = false,
 ) {
+  before = copy model
   (expected, stop) = model.run(program, max_steps, max_held, routine_ends)
+  if all_or_nothing and stop is not :ended { model = before }
+
   bytes = encode(program)
   match stop {
-    :ended => expect machine.run(bytes, max_steps, max_held) == expected
+    :ended => expect machine.run(bytes, max_steps, max_held, all_or_nothing) == expected
     :out_of_steps => {
-      expect machine.run(bytes, max_steps, max_held) fails OutOfSteps { so_far, .. }
+      expect machine.run(bytes, max_steps, max_held, all_or_nothing) fails OutOfSteps { so_far, .. }
         and so_far == expected
     }
     :out_of_room => {
-      expect machine.run(bytes, max_steps, max_held) fails OutOfRoom { so_far, .. }
+      expect machine.run(bytes, max_steps, max_held, all_or_nothing) fails OutOfRoom { so_far, .. }
         and so_far == expected
     }
   }
@@ -159,6 +163,34 @@ test "a run stops just where it would hold more than max_held" (seed: u64) {
 
       max_held = Size(rng.below(2 * machine.record_count() + 1))
       expect_same_run(edit machine, edit model, with_jumps_inside(program), max_held: max_held)
+    }
+  }
+}
+
+// Each load shows which slots are empty, and each program begins with the tags that the last left.
+test "an all-or-nothing run leaves no trace if it stops, and is like any other if it ends" (
+  seed: u64,
+) {
+  var rng = random.new(seed)
+  for round in 0..10 {
+    var machine = Machine.new(), model = Model.new()
+    for _ in 0..5 {
+      records = random_words(rng.below(if round == 0 { 500 } else { 6 }), rng.next())
+      machine.load(records)
+      model.load(records)
+      program = List.filled_by(rng.below(16), _ => {
+        pattern = Pattern { bits: rng.next(), mask: u64(1) << rng.below(64) }
+        random_instruction(edit rng, pattern)
+      })
+
+      expect_same_run(
+        edit machine,
+        edit model,
+        with_jumps_inside(program),
+        max_steps: rng.below(20),
+        max_held: Size(rng.below(machine.record_count() + 1)),
+        all_or_nothing: rng.chance(0.7),
+      )
     }
   }
 }
