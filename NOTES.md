@@ -27,6 +27,7 @@ None is open. SPEC.md is a brief, so these were decided here.
 15. A condition, or an addition in the responders, gives back all the room that it took under `max_held`.
 16. Each count is exactly the number of responders at that moment. An outcome has one for each `count` that its run carried out, in order, even if the run stopped at a limit.
 17. Counting changes no word, tag, group or kept set.
+18. An all-or-nothing run that fails leaves the machine exactly as it was.
 
 ## Other rules
 - A write doesn't change which words are tagged, even if they no longer match.
@@ -39,3 +40,4 @@ None is open. SPEC.md is a brief, so these were decided here.
 - `resume_within` accepts any count, even one that reaches back past the start of the program.
 - `add` changes the tags, so search again after it. `add_in_responders` doesn't.
 - Erasing frees slots for later records, but memory never shrinks.
+- The outcome so far of an all-or-nothing run can have records that the machine no longer does, since the writes that made them were undone.

@@ -28,8 +28,9 @@ demo/main.stet scores a race by adding, erasing, stepping, finding a minimum and
 |-|-|
 | `machine.load(records)` | Puts each record in the first empty slot, untagged. Memory grows as needed. |
 | `machine.run(bytes)` | Runs a program to its end, and returns `selected`, `counts` and `passes`. Bytes that aren't a program fail with `InvalidProgram`. Words and tags last from one run to the next. |
-| `machine.run(bytes, max_steps: n)` | For a program that might loop forever. After n instructions it fails with `OutOfSteps`, which holds the outcome so far. Nothing is undone. |
-| `machine.run(bytes, max_held: n)` | For a program that might use up your memory. An instruction that would have the run hold more than n records isn't carried out, and the run fails with `OutOfRoom`, which has the limit and the outcome so far. Nothing earlier is undone. If `max_steps` is used up at the same instruction, the failure is `OutOfSteps`. |
+| `machine.run(bytes, max_steps: n)` | For a program that might loop forever. After n instructions it fails with `OutOfSteps`, which holds the outcome so far. Nothing is undone, unless you ask for `all_or_nothing`. |
+| `machine.run(bytes, max_held: n)` | For a program that might use up your memory. An instruction that would have the run hold more than n records isn't carried out, and the run fails with `OutOfRoom`, which has the limit and the outcome so far. Nothing earlier is undone, unless you ask for `all_or_nothing`. If `max_steps` is used up at the same instruction, the failure is `OutOfSteps`. |
+| `machine.run(bytes, max_steps: n, all_or_nothing: true)` | For a program that mustn't be left half done, such as an addition. If it stops at either limit, every word, empty slot and tag is as it was before the run, and the failure and its outcome so far are the same as without it. If it ends, it's like any other run. It first copies the machine, which takes under 9 bytes for each slot however many steps follow, and doesn't count toward `max_held`. |
 | `records()`, `record_count()`, `responder_count()` | Look at the machine without running a pass. `responder_count()` counts afresh each time, so to step from your own loop, run `read_next` until it selects nothing. |
 | `encode(instructions)`, `decode(bytes)` | Convert between instructions and their bytes. |
 | `Field { start, width }` | Names some bits of a word as an unsigned number, with `pack(value)`, `get(word)` and the pattern `holding(value)`. A field outside the word, or a value too large for it, panics. |
@@ -38,7 +39,7 @@ demo/main.stet scores a race by adding, erasing, stepping, finding a minimum and
 
 A run *holds* each record that it has selected, once for each time, each word in each group that's set aside, and each word in each set that `keep_tags` has kept. A group counts at the size that it had when it was set aside, until it's resumed. So does a kept set until it's dropped, and an empty one counts as 1. Each entry in `counts` is held as one record, whatever its value. Responders don't count, and every run starts at zero.
 
-**A held record costs at most 300 bytes.** The worst is a word that's a group by itself, which takes 88 bytes, in lists that have up to three times that room while they double. A kept set of one word takes about 110. A selected record or a count takes 8, or 24 at worst, and the words of a large group or set as little as a bit each. The groups' lists keep their room once they've grown, so if a program both splits and keeps tags, allow 350 bytes for each record of `max_held`. Apart from those, a run needs its decoded program, and under a byte for each slot in the machine.
+**A held record costs at most 300 bytes.** The worst is a word that's a group by itself, which takes 88 bytes, in lists that have up to three times that room while they double. A kept set of one word takes about 110. A selected record or a count takes 8, or 24 at worst, and the words of a large group or set as little as a bit each. The groups' lists keep their room once they've grown, so if a program both splits and keeps tags, allow 350 bytes for each record of `max_held`. Apart from those, a run needs its decoded program, and under a byte for each slot in the machine. Slots come in blocks of 512, and empty ones count too.
 
 ## Instructions
 An instruction is its opcode byte and then its operand. A *pattern* is 8 bytes of bits and then 8 of mask, and bits outside the mask are ignored. A *distance* is a signed 4-byte count of instructions from the jump itself, and may reach just past the last one, which ends the run. The operand of `resume_within` is 4 bytes, unsigned. Numbers are little-endian. Empty slots never match.
@@ -175,8 +176,9 @@ meaning.stet describes a plain machine, which keeps a list of words and follows 
 - Stepping with `[:read_next, :jump_if_any(-1)]` selects each responder exactly once, in storage order.
 - Each count is exactly the number of responders at that moment, wherever it stands. It takes one step and no pass, selects nothing, and changes no word, tag, group or kept set. No other instruction adds or changes a count, and every run starts with none.
 - A run leaves the words and tags that the plain machine does, with the same selected records, counts and passes, even if it stops at a limit.
+- The exception is an all-or-nothing run that fails. It reports the same failure and outcome so far, but leaves the machine exactly as it was before the run.
 - A run fails with `OutOfSteps` just when it has taken `max_steps` steps and the program hasn't ended.
-- A run never holds more than `max_held`. It fails with `OutOfRoom` just when it has a step left and that step would hold more, and leaves everything as it was before that step. Otherwise the limit changes nothing.
+- A run never holds more than `max_held`. It fails with `OutOfRoom` just when it has a step left and that step would hold more, and that step isn't carried out. Otherwise the limit changes nothing.
 - Between instructions, the lists of selected records, of counts, of groups and of kept sets never have more than `max_held` entries, whatever the bytes. What that comes to in bytes is only measured.
 - `load` puts each record in the first empty slot, untagged, and overwrites no word. A program that neither writes nor erases changes no word. `records()`, `record_count()` and `responder_count()` report what's there.
 - `load` always ends without a panic, and so does a run with `max_steps`, whatever its bytes. Without `max_steps`, a run goes on until the program ends or it's out of room, and can only panic after 2^63 instructions.
@@ -198,14 +200,14 @@ meaning.stet describes a plain machine, which keeps a list of words and follows 
 - `get` returns just a field's bits. A value that's packed into a field is read back from it, and sets no bit outside it.
 
 **Where the proofs stop**
-- A routine's answer is proved only if it runs from its first instruction to its end. If you jump into the middle of it, or a limit stops it partway, the tags may be wrong, and an addition may leave totals that are neither the old number nor the sum.
+- A routine's answer is proved only if it runs from its first instruction to its end. If you jump into the middle of it, or a limit stops it partway, the tags may be wrong, and an addition may leave totals that are neither the old number nor the sum. With `all_or_nothing`, a limit can't do that.
 - They don't rule out that `choose` overflows the stack, on a condition that's nested deeply enough.
 - They assume the claims of Stet's own libraries, and that memory doesn't run out.
 
 ## What's only tested
 - That the opcodes and operands are the bytes in the table above, the offset and problem in an `InvalidProgram`, which `InvalidLayout` an addition fails with, and the errors' messages.
 - That meaning.stet says what the table of instructions does, beyond the rules above. Generated programs are compared with a second model, tests/model.tests, which shares no code with it. The routines are also compared with ordinary arithmetic and sorting, up to a million words.
-- That a held record costs at most 300 bytes, or 350 with both groups and kept sets, and that a sort needs room for just its responders. test/held.stet runs endless loops and a million-word sort under a cap on memory.
+- That a held record costs at most 300 bytes, or 350 with both groups and kept sets, that `all_or_nothing` takes under 9 bytes a slot, and that a sort needs room for just its responders. test/held.stet runs endless loops and a million-word sort under a cap on memory.
 - The demo. Speed is only measured.
 
 Checked at run time: that a `Field` is inside the word, that a value fits its field, that `carry` is from 0 to 63, and that `record_count()` fits a Size. The build also keeps some checks on indexes and counts, though they're proved never to fail.

@@ -28,7 +28,7 @@ pub data Passes { compares: Int = 0, writes: Int = 0 }
 // There's a count of the responders for each `count` that was carried out, in that order.
 pub data Outcome { selected: List<u64> = [], passes: Passes = Passes {}, counts: List<Int> = [] }
 
-// What the program had done to the machine stays done.
+// What the program had done to the machine stays done, unless the run was all or nothing.
 pub data OutOfSteps { max_steps: Size, so_far: Outcome }
 
 OutOfSteps is Shown {
@@ -37,7 +37,8 @@ OutOfSteps is Shown {
   }
 }
 
-// The instruction that needed more room wasn't carried out. What came before it stays done.
+// The instruction that needed more room wasn't carried out. What came before it stays done, unless
+// the run was all or nothing.
 pub data OutOfRoom { max_held: Size, so_far: Outcome }
 
 OutOfRoom is Shown {
@@ -130,6 +131,9 @@ pub fn Machine.responder_count(self) -> Int {
 // trust it, set max_steps to the most instructions that it may run. To limit its memory, set
 // max_held to the most records that it may hold, which are those that it has selected, those in
 // groups that are set aside and those whose tags are kept. Each count takes the room of one.
+//
+// With all_or_nothing, a run that stops at a limit leaves the machine as it was. That takes a copy
+// of the machine, which doesn't count toward max_held.
 pub fn Machine.run(
   edit self,
   program: [u8],
@@ -185,6 +189,7 @@ pub fn Machine.run(
   }
 
   code = instructions.decode(program)
+  backup: Memory? = if all_or_nothing { copy @memory } else { none }
   var outcome = Outcome {}, aside = SetAside.new(), kept = Kept.new(), at = 0, steps = 0
   var held = 0  // Keeping track takes time, so it's only done if there's a limit.
   while at < code.size {
@@ -207,12 +212,17 @@ pub fn Machine.run(
     decreases (max_steps else Int.max_value()) - steps
 
     if max_steps is some(limit) and steps == limit {
+      @restore(backup)
       fail OutOfSteps { max_steps: limit, so_far: outcome }
     }
 
     if max_held is some(limit) {
       change = @change_in_held(code[at], at, aside, kept)
-      if change > limit - held { fail OutOfRoom { max_held: limit, so_far: outcome } }
+      if change > limit - held {
+        @restore(backup)
+        fail OutOfRoom { max_held: limit, so_far: outcome }
+      }
+
       held += change
     }
 
@@ -221,6 +231,10 @@ pub fn Machine.run(
   }
 
   outcome
+}
+
+fn Machine.restore(edit self, take backup: Memory?) {
+  if take backup is some(memory) { @memory = memory }
 }
 
 // Only a run without max_steps can get here, after 2^63 instructions, which would take centuries.

@@ -2,7 +2,7 @@
 // its memory, so this fails if a held record costs more than it should.
 
 import associative {
-  Field, Instruction, Machine, OutOfRoom, Outcome, Passes, Pattern, anything, encode,
+  Field, Instruction, Machine, OutOfRoom, OutOfSteps, Outcome, Passes, Pattern, anything, encode,
 }
 import tasks
 import associative/routines
@@ -15,9 +15,12 @@ const splitting_loop: List<Instruction> = [:search(anything), :split(odd), :jump
 // README.md gives these figures.
 const bytes_per_record = 300
 const bytes_with_both = 350
+const bytes_per_slot = 1
+const bytes_to_undo_slot = 9
 
 data Report { had_room: Bool, selected: Size, compares: Int, counts: Size = 0 }
 data WrongAnswer { job: Text, found: Report }
+data NotUndone {}
 
 fn report(outcome: Outcome, had_room: Bool) -> Report {
   Report {
@@ -60,7 +63,26 @@ fn groups_then_sets(count: u64) -> List<Instruction> {
   program + [:jump_if_none(i32(-program.size)), :resume, :search(odd), :keep_tags, :jump(-1)]
 }
 
+// Undoing 100,000 steps that rewrite every word takes one copy of the machine, and no held record.
+fn check_all_or_nothing() {
+  var original = Machine.new()
+  original.load(List.filled_by(word_count, n => u64(n)))
+  rewriting = encode([:search(anything), :write(odd), :jump(-1)])
+
+  // The machine that runs is a copy too.
+  max_bytes = (2 * bytes_to_undo_slot + bytes_per_slot) * word_count
+  stopped = tasks.isolated(limits: tasks.Limits { memory: max_bytes }, () => {
+    var machine = copy original
+    _ = machine.run(rewriting, 100_000, max_held: 0, all_or_nothing: true) catch OutOfSteps(_) {}
+    machine
+  })
+
+  if stopped.records() != original.records() or stopped.responder_count() != 0 { fail NotUndone {} }
+}
+
 fn main() {
+  check_all_or_nothing()
+
   cap = 200_000_000
   check("read_all", word_count, reading_loop, 4_000_000, cap, Report {
     had_room: false,
