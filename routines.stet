@@ -196,6 +196,7 @@ fn with_bit(pattern: Pattern, bit: u64, is_set: Bool) -> Pattern {
 // Leaves tagged just those responders that meet the condition. It changes no word and selects
 // nothing, and its compares depend on the condition alone.
 pub fn choose(condition: Condition) -> List<Instruction> {
+  claim never panics
   claim terminates
   claim every start: Trace {
     if start.room >= meaning.list_depth(condition) + 2 {

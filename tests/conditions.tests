@@ -57,6 +57,23 @@ test "patterns combine, and combining takes no pass" {
   }
 }
 
+// A saved program's jumps and max_steps depend on just which instructions a condition has.
+test "a list keeps tags only if its answer has to be inverted" {
+  two = Pattern { bits: 2, mask: 2 }
+  parts: List<Condition> = [:pattern(odd), :not(:pattern(two))]
+  all: List<Instruction> = [:narrow(odd), :exclude(two)]
+  neither: List<Instruction> = [:exclude(odd), :narrow(two)]
+  expect choose(:all(parts)) == all and choose(:not(:all(parts))) == inverted(all)
+  expect choose(:not(:any(parts))) == neither and choose(:any(parts)) == inverted(neither)
+  expect choose(:all([])) == [] and choose(:any([])) == inverted([])
+  expect choose(:any([:any(parts), :all(parts), :not(mid), :all([])]))
+    == inverted(neither + inverted(all) + choose(mid) + inverted([]))
+}
+
+fn inverted(instructions: [Instruction]) -> List<Instruction> {
+  [:keep_tags] + instructions + [:invert_tags, :drop_tags]
+}
+
 // The room is README.md's figure.
 test "any condition agrees with ordinary arithmetic, in its stated passes and room" (seed: u64) {
   var rng = random.new(seed)
