@@ -28,6 +28,7 @@ None is open. SPEC.md is a brief, so these were decided here.
 16. Each count is exactly the number of responders at that moment. An outcome has one for each `count` that its run carried out, in order, even if the run stopped at a limit.
 17. Counting changes no word, tag, group or kept set.
 18. An all-or-nothing run that fails leaves the machine exactly as it was.
+19. A condition of any depth that fits in memory gives its right answer.
 
 ## Other rules
 - A write doesn't change which words are tagged, even if they no longer match.

@@ -143,7 +143,7 @@ fn main() {
 | `:all(list)`, `:any(list)` | All of the conditions are, or any is. All of an empty list is true, and any of it is false. | The sum of the conditions' |
 | `:not(condition)` | The condition isn't. | The condition's |
 
-A comparison is `:less`, `:at_most`, `:equal`, `:unequal`, `:at_least` or `:greater`. Numbers are unsigned, and may be any 64-bit value. Only your stack limits how deeply conditions nest, and the tests go 1,000 deep.
+A comparison is `:less`, `:at_most`, `:equal`, `:unequal`, `:at_least` or `:greater`. Numbers are unsigned, and may be any 64-bit value. Only memory limits how deeply conditions nest, in native code, JavaScript and Wasm, and `choose` takes time in proportion to the condition's size. But Stet's own `==`, hashing and printing use the stack, so don't use those on a very deep condition.
 
 **Room under `max_held`.** Let r be the number of responders when the routine starts, or 1 if there are none. `add_in_responders` needs room for r records. `choose` needs at most (d + 2) × r, where d is how deeply `:all` and `:any` nest, and `:not` adds nothing. So the condition above needs at most 3r. That's on top of what the run already holds, and both routines give it all back by their end.
 
@@ -193,6 +193,7 @@ meaning.stet describes a plain machine, which keeps a list of words and follows 
 - `add` leaves the whole sum in the total and the carry bit of every word that matches, and changes no other bit. It accepts every layout in which no bit is shared and the addend is no wider than the total, and no other.
 - `add_in_responders` does that to the responders, changes no other word, and leaves just those words tagged. It accepts the same layouts.
 - `choose` leaves tagged just those responders for which ordinary arithmetic says that the condition is true. It changes no word and selects nothing.
+- Turning a condition into instructions always ends without a panic, however deeply it nests.
 - `add_in_responders` and `choose` never run out of room if they have what "Room under `max_held`" says they need.
 - No routine adds a count.
 - Each routine takes exactly the passes that the tables above give, except that a sort with no responders takes a compare for each bit.
@@ -201,13 +202,13 @@ meaning.stet describes a plain machine, which keeps a list of words and follows 
 
 **Where the proofs stop**
 - A routine's answer is proved only if it runs from its first instruction to its end. If you jump into the middle of it, or a limit stops it partway, the tags may be wrong, and an addition may leave totals that are neither the old number nor the sum. With `all_or_nothing`, a limit can't do that.
-- They don't rule out that `choose` overflows the stack, on a condition that's nested deeply enough.
 - They assume the claims of Stet's own libraries, and that memory doesn't run out.
 
 ## What's only tested
 - That the opcodes and operands are the bytes in the table above, the offset and problem in an `InvalidProgram`, which `InvalidLayout` an addition fails with, and the errors' messages.
 - That meaning.stet says what the table of instructions does, beyond the rules above. Generated programs are compared with a second model, tests/model.tests, which shares no code with it. The routines are also compared with ordinary arithmetic and sorting, up to a million words.
 - That a held record costs at most 300 bytes, or 350 with both groups and kept sets, that `all_or_nothing` takes under 9 bytes a slot, and that a sort needs room for just its responders. test/held.stet runs endless loops and a million-word sort under a cap on memory.
+- That deep conditions work in JavaScript and Wasm builds. test/deep.stet goes 1,000,000 deep, and test/deep_builds.sh runs it in both, under node.
 - The demo. Speed is only measured.
 
 Checked at run time: that a `Field` is inside the word, that a value fits its field, that `carry` is from 0 to 63, and that `record_count()` fits a Size. The build also keeps some checks on indexes and counts, though they're proved never to fail.

@@ -205,21 +205,52 @@ pub fn choose(condition: Condition) -> List<Instruction> {
     }
   }
 
-  var program = List<Instruction>()
-  append_test(edit program, condition, true)
+  // A condition may nest deeper than any stack, so what's left to do is in a list, with the next
+  // job last.
+  var program = List<Instruction>(), jobs: List<Job> = [:test(condition, true)]
+  while jobs.pop() is some(job) {
+    invariant every start: Trace {
+      if start.after_job(:test(condition, true)) is some(end) {
+        start.through(program).after_jobs(jobs) == end
+      }
+    }
+
+    decreases work_in(jobs)
+
+    match job {
+      :test(part, wanted) => begin_test(edit program, edit jobs, part, wanted)
+      :test_each(parts, wanted) => if parts.first() is some(first) {
+        jobs.push(:test_each(parts[1..], wanted))
+        jobs.push(:test(first, wanted))
+      }
+      :invert => program.extend([:invert_tags, :drop_tags])
+    }
+  }
+
   program
 }
 
-// Appends what leaves tagged the responders for which the condition has the wanted answer. So a
-// `not` takes no instruction and no room.
-fn append_test(edit program: List<Instruction>, condition: Condition, wanted: Bool) {
+// Something that `choose` still has to append the instructions for.
+type Job =
+  // Leaves tagged the responders for which the condition has the wanted answer. So a `not` takes no
+  // instruction and no room.
+  | test(read Condition, Bool)
+  | test_each([Condition], Bool)  // The same for those for which every part has it.
+  | invert                        // Tags the other words of the top kept set, and drops it.
+
+// Appends a test's first instructions, and leaves jobs for the conditions inside it.
+fn begin_test(
+  edit program: List<Instruction>,
+  edit jobs: List<Job>,
+  condition: Condition,
+  wanted: Bool,
+) {
+  from condition
+  claim never panics
+  claim work_in(jobs) < work_in(old jobs) + work_to_test(condition)
   claim every start: Trace {
-    before = start.through(old program)
-    if before.room >= meaning.list_depth(condition) + 2 {
-      start.through(program) == before.tested(
-        meaning.meets(before.word, condition) == wanted,
-        meaning.compares_to_choose(condition),
-      )
+    if start.through(old program).after_job(:test(condition, wanted)) is some(tested) {
+      start.through(program).after_jobs(jobs) == tested.after_jobs(old jobs)
     }
   }
 
@@ -232,44 +263,18 @@ fn append_test(edit program: List<Instruction>, condition: Condition, wanted: Bo
     :fields(left, comparison, right) => {
       program.extend(against_field(left, verdicts(comparison, wanted), right))
     }
-    :all(parts) => append_tests(edit program, parts, true, is_inverted: not wanted)
-    :any(parts) => append_tests(edit program, parts, false, is_inverted: wanted)
-    :not(inner) => append_test(edit program, inner, not wanted)
-  }
-}
-
-// The same for the responders for which every part has the wanted answer, or else for the others.
-fn append_tests(
-  edit program: List<Instruction>,
-  parts: [Condition],
-  wanted: Bool,
-  is_inverted: Bool,
-) {
-  claim every start: Trace {
-    before = start.through(old program)
-    if has_room_for(before, parts) {
-      start.through(program)
-        == before.tested(all_answer(before.word, parts, wanted) != is_inverted, compares_for(parts))
-    }
-  }
-
-  if is_inverted { program.push(:keep_tags) }
-  spec opened = program
-  for done, part in parts {
-    invariant every start: Trace {
-      before = start.through(opened)
-      if has_room_for(start.through(old program), parts) {
-        start.through(program) == before.tested(
-          all_answer(before.word, parts[..done], wanted),
-          compares_for(parts[..done]),
-        )
+    :all(parts) | :any(parts) => {
+      // Any of them is true just where not all of them are false.
+      is_all = condition is :all(_)
+      if is_all != wanted {
+        program.push(:keep_tags)
+        jobs.push(:invert)
       }
+
+      jobs.push(:test_each(parts, is_all))
     }
-
-    append_test(edit program, part, wanted)
+    :not(inner) => jobs.push(:test(inner, not wanted))
   }
-
-  if is_inverted { program.extend([:invert_tags, :drop_tags]) }
 }
 
 // Whether a word stays tagged, if its left side is less than its right, equal or greater.

@@ -10,10 +10,32 @@ spec fn Trace.under_test(self, passes_test: Bool, compares: Int) -> Trace {
   Trace { ..@tested(passes_test, compares), kept: @kept + [@is_tagged], room: @room - 1 }
 }
 
-// ## Lists of conditions
+// ## The jobs that are left
 
-spec fn has_room_for(trace: Trace, parts: [Condition]) -> Bool {
-  trace.room >= 1 and every part in parts { trace.room >= meaning.list_depth(part) + 3 }
+// The word after all of the jobs, from the last to the first, or none if one of them lacks room.
+spec fn Trace.after_jobs(self, jobs: [Job]) -> Trace? {
+  next = jobs.last() else return self
+  (try @after_job(next)).after_jobs(jobs[..jobs.size - 1])
+}
+
+spec fn Trace.after_job(self, job: Job) -> Trace? {
+  match job {
+    :test(condition, wanted) => if @has_room_for(condition) {
+      @tested(meaning.meets(@word, condition) == wanted, meaning.compares_to_choose(condition))
+    } else {
+      none
+    }
+    :test_each(parts, wanted) => if every part in parts { @has_room_for(part) } {
+      @tested(all_answer(@word, parts, wanted), compares_for(parts))
+    } else {
+      none
+    }
+    :invert => @step(:invert_tags).step(:drop_tags)
+  }
+}
+
+spec fn Trace.has_room_for(self, condition: Condition) -> Bool {
+  @room >= meaning.list_depth(condition) + 2
 }
 
 spec fn all_answer(word: u64, parts: [Condition], wanted: Bool) -> Bool {
@@ -22,6 +44,27 @@ spec fn all_answer(word: u64, parts: [Condition], wanted: Bool) -> Bool {
 
 spec fn compares_for(parts: [Condition]) -> Int {
   parts.sum(part => meaning.compares_to_choose(part))
+}
+
+// The most jobs that these can come to, with all of those that they leave.
+spec fn work_in(jobs: [Job]) -> Int {
+  claim result >= 0
+
+  jobs.sum(job => match job {
+    :test(condition, _) => work_to_test(condition)
+    :test_each(parts, _) => 1 + parts.sum(part => 1 + work_to_test(part))
+    :invert => 1
+  })
+}
+
+spec fn work_to_test(condition: Condition) -> Int {
+  claim result >= 1
+
+  match condition {
+    :all(parts) | :any(parts) => 3 + parts.sum(part => 1 + work_to_test(part))
+    :not(inner) => 1 + work_to_test(inner)
+    :pattern(_) | :number(_, _, _) | :range(_, _, _) | :fields(_, _, _) => 1
+  }
 }
 
 // ## Comparing a bit at a time
