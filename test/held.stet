@@ -80,8 +80,32 @@ fn check_all_or_nothing() {
   if stopped.records() != original.records() or stopped.responder_count() != 0 { fail NotUndone {} }
 }
 
+// The bytes are made outside the cap, so it's just on what the run takes.
+fn check_long_program() {
+  bytes = List.filled(10_000_000, u8(0x23))
+  found = tasks.isolated(limits: tasks.Limits { memory: 1_000_000 }, () => {
+    var machine = Machine.new()
+    outcome = machine.run(bytes, max_steps: 0, max_held: 0) catch OutOfRoom(stop) {
+      return report(stop.so_far, false)
+    }
+
+    report(outcome, true)
+  })
+
+  if found != (Report { had_room: false, selected: 0, compares: 0 }) {
+    fail WrongAnswer { job: "a long program", found }
+  }
+
+  var machine = Machine.new()
+  unlimited = report(machine.run(bytes), true)
+  if unlimited.counts != bytes.size {
+    fail WrongAnswer { job: "a long program with no limit", found: unlimited }
+  }
+}
+
 fn main() {
   check_all_or_nothing()
+  check_long_program()
 
   cap = 200_000_000
   check("read_all", word_count, reading_loop, 4_000_000, cap, Report {
