@@ -4,6 +4,7 @@
 
 pub module
 
+import cost
 import ./conditions
 import ./core/memory { Kept, Memory, SetAside }
 import ./instructions
@@ -142,6 +143,7 @@ pub fn Machine.run(
   all_or_nothing: Bool = false,
 ) -> Outcome fails InvalidProgram | OutOfSteps | OutOfRoom {
   spec start = (old self).plain()
+  spec is_too_long = not meaning.is_short_enough(program, max_held)
   claim never panics except [step_count_is_full]
   claim terminates
 
@@ -152,7 +154,17 @@ pub fn Machine.run(
       and start.after(code, Int.max_value()).next != code.size
   }
 
-  claim fails InvalidProgram(_) == (instructions.decode(program) fails _)
+  // Bytes that are too long are refused, whatever they are, and the refusal takes under 1 KB.
+  claim if is_too_long {
+    fails OutOfRoom(stop)
+      and max_held == stop.max_held
+      and stop.so_far == Outcome {}
+      and identical(self, old self)
+  }
+
+  claim if is_too_long { cost.memory() < 1000 }
+
+  claim fails InvalidProgram(_) == (not is_too_long and instructions.decode(program) fails _)
   claim if fails InvalidProgram(_) { identical(self, old self) }
 
   // However an all-or-nothing run fails, the machine is exactly as it was.
@@ -177,8 +189,8 @@ pub fn Machine.run(
       and (all_or_nothing or @shows(stop.so_far, start.after(code, stop.max_steps)))
   }
 
-  // It's only out of room if it had a step left, and that step would have held too much.
-  claim if fails OutOfRoom(stop) and instructions.decode(program) returns code {
+  // Otherwise it's only out of room if it had a step left, and that step would have held too much.
+  claim if not is_too_long and fails OutOfRoom(stop) and instructions.decode(program) returns code {
     max_held == stop.max_held and any steps: Int {
       0 <= steps < (max_steps else steps + 1)
         and start.has_room(code, steps, max_held)

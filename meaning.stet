@@ -233,6 +233,12 @@ pub spec fn State.has_room(self, program: [Instruction], steps: Int, max_held: S
   every done in 0..steps + 1 { @after(program, done).held() <= limit }
 }
 
+// True if there's no limit, or the program is at most 1,000,000 bytes longer than that.
+pub spec fn is_short_enough(bytes: [u8], max_held: Size?) -> Bool {
+  limit = max_held else return true
+  bytes.size <= limit + 1_000_000
+}
+
 // ## A routine among other instructions
 
 // True if these instructions stand in the program from this position on.
