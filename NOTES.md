@@ -18,9 +18,9 @@ None is open. SPEC.md is a brief, so these were decided here.
 6. Bytes that aren't a program are refused before any of them runs, and never crash the caller.
 7. Addition, minimum finding and sorting give the answers that ordinary arithmetic does, and the pass counts are exact.
 8. A routine does the same wherever it stands in a program. It never runs the program's own instructions again, skips them, or touches its groups or the tags that it has kept.
-9. An opcode keeps its meaning, so saved bytes run as before.
-10. A run never holds more than `max_held`, and one that stays within it is just as it would be with no limit.
-11. With `max_held` set, no bytes can make a run's memory keep growing, however many steps it takes.
+9. An opcode keeps its meaning, so saved bytes run as before, unless they're too long for `max_held`.
+10. A run never holds more than `max_held`. One that stays within it, and whose program is at most `max_held` + 1,000,000 bytes long, is just as it would be with no limit.
+11. With `max_held` set, a run's memory is bounded by that limit and the machine's size, whatever the bytes and however many steps it takes.
 12. A condition leaves tagged exactly those responders for which ordinary arithmetic says that it's true. It changes no word and selects nothing, and its compares depend on the condition alone.
 13. Adding in the responders changes only their totals and carry bits, and leaves just those words tagged.
 14. An empty slot never responds, whatever the condition or the instructions.

@@ -29,17 +29,21 @@ demo/main.stet scores a race by adding, erasing, stepping, finding a minimum and
 | `machine.load(records)` | Puts each record in the first empty slot, untagged. Memory grows as needed. |
 | `machine.run(bytes)` | Runs a program to its end, and returns `selected`, `counts` and `passes`. Bytes that aren't a program fail with `InvalidProgram`. Words and tags last from one run to the next. |
 | `machine.run(bytes, max_steps: n)` | For a program that might loop forever. After n instructions it fails with `OutOfSteps`, which holds the outcome so far. Nothing is undone, unless you ask for `all_or_nothing`. |
-| `machine.run(bytes, max_held: n)` | For a program that might use up your memory. An instruction that would have the run hold more than n records isn't carried out, and the run fails with `OutOfRoom`, which has the limit and the outcome so far. Nothing earlier is undone, unless you ask for `all_or_nothing`. If `max_steps` is used up at the same instruction, the failure is `OutOfSteps`. |
+| `machine.run(bytes, max_held: n)` | For a program that might use up your memory. An instruction that would have the run hold more than n records isn't carried out, and the run fails with `OutOfRoom`, which has the limit and the outcome so far. Nothing earlier is undone, unless you ask for `all_or_nothing`. If `max_steps` is used up at the same instruction, the failure is `OutOfSteps`. The program itself may be at most n + 1,000,000 bytes long. |
 | `machine.run(bytes, max_steps: n, all_or_nothing: true)` | For a program that mustn't be left half done, such as an addition. If it stops at either limit, every word, empty slot and tag is as it was before the run, and the failure and its outcome so far are the same as without it. If it ends, it's like any other run. It first copies the machine, which takes under 9 bytes for each slot however many steps follow, and doesn't count toward `max_held`. |
 | `records()`, `record_count()`, `responder_count()` | Look at the machine without running a pass. `responder_count()` counts afresh each time, so to step from your own loop, run `read_next` until it selects nothing. |
 | `encode(instructions)`, `decode(bytes)` | Convert between instructions and their bytes. |
 | `Field { start, width }` | Names some bits of a word as an unsigned number, with `pack(value)`, `get(word)` and the pattern `holding(value)`. A field outside the word, or a value too large for it, panics. |
 
-**If you don't trust the bytes, set both limits, and limit their length yourself.** `max_steps` alone doesn't limit memory, and running out of memory ends the calling program. `max_held` alone doesn't stop an endless loop that stays within it. Neither limit covers decoding, which can take about 25 bytes of memory for each byte of the program.
+**If you don't trust the bytes, set both limits.** `max_steps` alone doesn't limit memory, and running out of memory ends the calling program. `max_held` alone doesn't stop an endless loop that stays within it.
+
+**With `max_held: n`, a program may be at most n + 1,000,000 bytes long.** A longer one fails with `OutOfRoom` and an empty outcome so far, whatever its bytes and whatever `max_steps` is. It isn't decoded, so the refusal takes under 1 KB and leaves the machine unchanged. A shorter one's length doesn't count as held records. `decode`, and a run without `max_held`, accept any length.
+
+**So a run with `max_held: n` needs at most 60 MB, plus 410 bytes × n, plus a byte for each slot in the machine,** or 10 for each slot with `all_or_nothing`. Slots come in blocks of 512, and empty ones count too. That's on top of the machine and the bytes themselves, in a native build. It allows 350 bytes for each held record, and 60 to decode each byte of the program, which takes 25 in lists that double.
 
 A run *holds* each record that it has selected, once for each time, each word in each group that's set aside, and each word in each set that `keep_tags` has kept. A group counts at the size that it had when it was set aside, until it's resumed. So does a kept set until it's dropped, and an empty one counts as 1. Each entry in `counts` is held as one record, whatever its value. Responders don't count, and every run starts at zero.
 
-**A held record costs at most 300 bytes.** The worst is a word that's a group by itself, which takes 88 bytes, in lists that have up to three times that room while they double. A kept set of one word takes about 110. A selected record or a count takes 8, or 24 at worst, and the words of a large group or set as little as a bit each. The groups' lists keep their room once they've grown, so if a program both splits and keeps tags, allow 350 bytes for each record of `max_held`. Apart from those, a run needs its decoded program, and under a byte for each slot in the machine. Slots come in blocks of 512, and empty ones count too.
+**A held record costs at most 300 bytes.** The worst is a word that's a group by itself, which takes 88 bytes, in lists that have up to three times that room while they double. A kept set of one word takes about 110. A selected record or a count takes 8, or 24 at worst, and the words of a large group or set as little as a bit each. The groups' lists keep their room once they've grown, so if a program both splits and keeps tags, allow 350 bytes for each record of `max_held`.
 
 ## Instructions
 An instruction is its opcode byte and then its operand. A *pattern* is 8 bytes of bits and then 8 of mask, and bits outside the mask are ignored. A *distance* is a signed 4-byte count of instructions from the jump itself, and may reach just past the last one, which ends the run. The operand of `resume_within` is 4 bytes, unsigned. Numbers are little-endian. Empty slots never match.
@@ -145,7 +149,7 @@ fn main() {
 
 A comparison is `:less`, `:at_most`, `:equal`, `:unequal`, `:at_least` or `:greater`. Numbers are unsigned, and may be any 64-bit value. Only memory limits how deeply conditions nest, in native code, JavaScript and Wasm, and `choose` takes time in proportion to the condition's size. But Stet's own `==`, hashing and printing use the stack, so don't use those on a very deep condition.
 
-**Room under `max_held`.** Let r be the number of responders when the routine starts, or 1 if there are none. `add_in_responders` needs room for r records. `choose` needs at most (d + 2) × r, where d is how deeply `:all` and `:any` nest, and `:not` adds nothing. So the condition above needs at most 3r. That's on top of what the run already holds, and both routines give it all back by their end.
+**Room under `max_held`.** Let r be the number of responders when the routine starts, or 1 if there are none. `add_in_responders` needs room for r records. `choose` needs at most (d + 2) × r, where d is how deeply `:all` and `:any` nest, and `:not` adds nothing. So the condition above needs at most 3r. That's on top of what the run already holds, and both routines give it all back by their end. The program has to be short enough for `max_held` too. Each compare is 17 bytes or a few more, so a condition with tens of thousands of them can be too long for a small limit.
 
 ## Speed
 Words are stored as 64 bit columns. A pass reads only the columns in its mask, 512 words at a time, and only a `search` visits blocks that have no responders. test/million.stet measured these on 1,048,576 random words, on one core of a Xeon with AVX-512.
@@ -177,15 +181,16 @@ meaning.stet describes a plain machine, which keeps a list of words and follows 
 - Each count is exactly the number of responders at that moment, wherever it stands. It takes one step and no pass, selects nothing, and changes no word, tag, group or kept set. No other instruction adds or changes a count, and every run starts with none.
 - A run leaves the words and tags that the plain machine does, with the same selected records, counts and passes, even if it stops at a limit.
 - The exception is an all-or-nothing run that fails. It reports the same failure and outcome so far, but leaves the machine exactly as it was before the run.
-- A run fails with `OutOfSteps` just when it has taken `max_steps` steps and the program hasn't ended.
-- A run never holds more than `max_held`. It fails with `OutOfRoom` just when it has a step left and that step would hold more, and that step isn't carried out. Otherwise the limit changes nothing.
+- Once it has begun, a run fails with `OutOfSteps` just when it has taken `max_steps` steps and the program hasn't ended.
+- A run never holds more than `max_held`. If its program is short enough, it fails with `OutOfRoom` just when it has a step left and that step would hold more, and that step isn't carried out. Otherwise the limit changes nothing.
+- A program that's longer than `max_held` + 1,000,000 bytes always fails with `OutOfRoom` and an empty outcome, leaves the machine as it was, and allocates under 1 KB.
 - Between instructions, the lists of selected records, of counts, of groups and of kept sets never have more than `max_held` entries, whatever the bytes. What that comes to in bytes is only measured.
 - `load` puts each record in the first empty slot, untagged, and overwrites no word. A program that neither writes nor erases changes no word. `records()`, `record_count()` and `responder_count()` report what's there.
 - `load` always ends without a panic, and so does a run with `max_steps`, whatever its bytes. Without `max_steps`, a run goes on until the program ends or it's out of room, and can only panic after 2^63 instructions.
 
 **Bytes**
 - Decoding any bytes ends without a panic. It accepts the encoding of every program whose jumps stay inside it, and returns that program. It accepts nothing else.
-- A run fails with `InvalidProgram` just when decoding does, and then leaves the machine as it was.
+- A run fails with `InvalidProgram` just when its bytes are short enough for `max_held` and decoding them fails, and then leaves the machine as it was.
 
 **Routines and fields**
 - `minimum` and `maximum` leave tagged just the responders with the least or greatest number.
@@ -194,7 +199,7 @@ meaning.stet describes a plain machine, which keeps a list of words and follows 
 - `add_in_responders` does that to the responders, changes no other word, and leaves just those words tagged. It accepts the same layouts.
 - `choose` leaves tagged just those responders for which ordinary arithmetic says that the condition is true. It changes no word and selects nothing.
 - Turning a condition into instructions always ends without a panic, however deeply it nests.
-- `add_in_responders` and `choose` never run out of room if they have what "Room under `max_held`" says they need.
+- `add_in_responders` and `choose` never run out of room if they have what "Room under `max_held`" says they need. For `choose`, that includes its bytes being short enough. An addition's always are.
 - No routine adds a count.
 - Each routine takes exactly the passes that the tables above give, except that a sort with no responders takes a compare for each bit.
 - Wherever it stands in a program, and however the run got to its first instruction, each routine does step for step what it would in a run of its own. It runs none of your instructions, goes on to the next one, and leaves your groups and kept sets as they were, with none of its own.
@@ -202,12 +207,12 @@ meaning.stet describes a plain machine, which keeps a list of words and follows 
 
 **Where the proofs stop**
 - A routine's answer is proved only if it runs from its first instruction to its end. If you jump into the middle of it, or a limit stops it partway, the tags may be wrong, and an addition may leave totals that are neither the old number nor the sum. With `all_or_nothing`, a limit can't do that.
-- They assume the claims of Stet's own libraries, and that memory doesn't run out.
+- They assume the claims of Stet's own libraries and its model of what's allocated, and that memory doesn't run out.
 
 ## What's only tested
 - That the opcodes and operands are the bytes in the table above, the offset and problem in an `InvalidProgram`, which `InvalidLayout` an addition fails with, and the errors' messages.
 - That meaning.stet says what the table of instructions does, beyond the rules above. Generated programs are compared with a second model, tests/model.tests, which shares no code with it. The routines are also compared with ordinary arithmetic and sorting, up to a million words.
-- That a held record costs at most 300 bytes, or 350 with both groups and kept sets, that `all_or_nothing` takes under 9 bytes a slot, and that a sort needs room for just its responders. test/held.stet runs endless loops and a million-word sort under a cap on memory.
+- That a held record costs at most 300 bytes, or 350 with both groups and kept sets, that decoding takes at most 60 for each byte and `all_or_nothing` under 9 for each slot, and so the most memory that a run needs. Also that a sort needs room for just its responders. test/held.stet runs endless loops, the longest programs that a limit allows and a million-word sort under a cap on memory.
 - That deep conditions work in JavaScript and Wasm builds. test/deep.stet goes 1,000,000 deep, and test/deep_builds.sh runs it in both, under node.
 - The demo. Speed is only measured.
 

@@ -22,6 +22,9 @@ pub type Problem = instructions.Problem
 // Ignores every bit, so it matches every stored word.
 pub const anything: Pattern = patterns.anything
 
+// A program may have this many bytes more than max_held.
+const program_allowance = 1_000_000
+
 // A pass counts once, however many bits are in its mask and however many words respond.
 pub data Passes { compares: Int = 0, writes: Int = 0 }
 
@@ -39,7 +42,7 @@ OutOfSteps is Shown {
 }
 
 // The instruction that needed more room wasn't carried out. What came before it stays done, unless
-// the run was all or nothing.
+// the run was all or nothing. If the program was too long for max_held, none of it ran.
 pub data OutOfRoom { max_held: Size, so_far: Outcome }
 
 OutOfRoom is Shown {
@@ -51,7 +54,8 @@ OutOfRoom is Shown {
 // Returns a program's bytes, for Machine.run.
 pub fn encode(program: [Instruction]) -> List<u8> { instructions.encode(program) }
 
-// Returns the instructions in a program's bytes. It refuses just what Machine.run does.
+// Returns the instructions in a program's bytes. It refuses just what Machine.run does with no
+// limits, so any length is accepted.
 pub fn decode(bytes: [u8]) -> List<Instruction> fails InvalidProgram {
   claim never panics
   claim terminates
@@ -132,6 +136,7 @@ pub fn Machine.responder_count(self) -> Int {
 // trust it, set max_steps to the most instructions that it may run. To limit its memory, set
 // max_held to the most records that it may hold, which are those that it has selected, those in
 // groups that are set aside and those whose tags are kept. Each count takes the room of one.
+// A program that's longer than max_held + 1,000,000 bytes is then out of room before it's decoded.
 //
 // With all_or_nothing, a run that stops at a limit leaves the machine as it was. That takes a copy
 // of the machine, which doesn't count toward max_held.
@@ -198,6 +203,11 @@ pub fn Machine.run(
         and stop.so_far.reports(start.after(code, steps))
         and (all_or_nothing or @shows(stop.so_far, start.after(code, steps)))
     }
+  }
+
+  // Decoding takes memory for every byte, so the length is checked first.
+  if max_held is some(limit) and program.size > limit + program_allowance {
+    fail OutOfRoom { max_held: limit, so_far: Outcome {} }
   }
 
   code = instructions.decode(program)

@@ -56,6 +56,8 @@ InvalidProgram is Shown {
 }
 
 pub fn encode(program: [Instruction]) -> List<u8> {
+  claim result.size <= 17 * program.size
+
   program.flat_map(instruction => bytes_of(instruction))
 }
 

@@ -307,11 +307,15 @@ pub fn add_in_responders(
 }
 
 // Just the responders that meet the condition stay tagged. No word changes, nothing is selected,
-// and the passes and the room are README.md's.
+// and the passes and the room are README.md's. A large condition may be too long for max_held.
 pub fn choose_responders(edit machine: Machine, condition: Condition, max_held: Size?) -> Outcome {
   spec words = old machine.contents()
   spec sets = meaning.list_depth(condition) + 2
   proved require if max_held is some(limit) { limit >= sets * max(machine.tagged().size, 1) }
+  proved require if routines.choose(condition) returns choice and encode(choice) returns bytes {
+    meaning.is_short_enough(bytes, max_held)
+  }
+
   claim succeeds and machine.contents() == words
   claim every slot: Int {
     machine.tagged().has(slot)
@@ -437,6 +441,7 @@ fn run_to_end(
 ) -> Outcome {
   spec start = (old machine).plain()
   proved require jumps_stay_inside(program)
+  proved require if encode(program) returns bytes { meaning.is_short_enough(bytes, max_held) }
   proved require start.after(program, steps.count).next == program.size
   proved require steps.count >= 0 and start.has_room(program, steps.count, max_held)
 
@@ -470,6 +475,7 @@ fn run_traced(
 ) -> Outcome {
   spec start = (old machine).plain()
   proved require routines.is_traceable(routine, sets.count)
+  proved require if encode(routine) returns bytes { meaning.is_short_enough(bytes, max_held) }
   proved require if max_held is some(limit) { limit >= sets.count * max(start.tagged.size, 1) }
   claim succeeds and machine.shows(result, start.after(routine, routine.size))
 

@@ -147,7 +147,8 @@ pub fn add_in_responders(addend: Field, total: Field, carry: Bit) -> List<Instru
   claim never panics
   claim succeeds == meaning.can_add(addend, total, carry, anything)
   claim if succeeds {
-    is_traceable(result, 1)
+    result.size <= 4 * passes + 3
+      and is_traceable(result, 1)
       and outline(result, 1).compares == passes
       and outline(result, 1).writes == passes
   }

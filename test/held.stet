@@ -15,6 +15,7 @@ const splitting_loop: List<Instruction> = [:search(anything), :split(odd), :jump
 // README.md gives these figures.
 const bytes_per_record = 300
 const bytes_with_both = 350
+const bytes_to_decode_byte = 60
 const bytes_per_slot = 1
 const bytes_to_undo_slot = 9
 
@@ -103,9 +104,27 @@ fn check_long_program() {
   }
 }
 
+// Runs the longest program that the limit allows. Its padding costs the most to decode, and its
+// loop then fills the room with what costs the most to hold.
+fn check_longest_program(max_held: Size) {
+  length = max_held + 1_000_000
+  padding = List.filled(length - encode(splitting_loop).size, Instruction.drop_tags)
+  max_bytes = bytes_to_decode_byte * length + bytes_per_record * max_held
+  check("{length} bytes", 2, padding + splitting_loop, max_held, max_bytes, Report {
+    had_room: false,
+    selected: 0,
+    compares: 2 * max_held + 1,
+  })
+}
+
 fn main() {
   check_all_or_nothing()
   check_long_program()
+
+  // With the last two, the decoded program's lists have just doubled.
+  for max_held in [0, (1 << 20) + 40 - 1_000_000, (1 << 21) + 40 - 1_000_000] {
+    check_longest_program(max_held)
+  }
 
   cap = 200_000_000
   check("read_all", word_count, reading_loop, 4_000_000, cap, Report {

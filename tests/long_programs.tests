@@ -1,4 +1,6 @@
-import associative { InvalidProgram, Machine, OutOfRoom, Outcome, decode }
+import associative {
+  InvalidProgram, Machine, OutOfRoom, Outcome, Pattern, anything, decode, encode,
+}
 
 const keep_first: u8 = 0x20
 const count: u8 = 0x23
@@ -32,4 +34,22 @@ test "bytes that are too long are out of room even if they aren't a program" {
   bytes.push(0)
   expect_refused(bytes, max_held: 0)
   expect machine.run(bytes) fails InvalidProgram(found) and found == invalid
+}
+
+test "the limit is on bytes and not instructions, and none of a longer program runs" {
+  var machine = Machine.new()
+  machine.load([1, 2])
+  _ = machine.run(encode([:search(Pattern { bits: 0, mask: 1 })]))
+
+  // That's 60,001 instructions, in 1,020,001 bytes.
+  bytes = encode([:erase] + List.filled_by(60_000, _ => :search(anything)))
+  expect machine.run(bytes, max_held: 20_000, all_or_nothing: each(false, true)) fails OutOfRoom(_)
+  expect machine.records() == [1, 2] and machine.run(encode([:read_all])).selected == [2]
+  expect machine.run(bytes, max_held: 20_001).passes.compares == 60_000
+}
+
+test "a program's length takes none of its room" {
+  var machine = Machine.new()
+  bytes = List.filled(1_000_000, keep_first) + [count, count, count]
+  expect machine.run(bytes, max_held: 3).counts == [0, 0, 0]
 }
