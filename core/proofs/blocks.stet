@@ -120,9 +120,10 @@ proof fn cell_has_crossed(start: Block, block: Block, at: Int, bit: Int) {
   claim has(block[bit], at) == has_bit(start[at % 64][at / 64], bit)
   claim has_bit(block[at % 64][at / 64], bit) == has(start[bit], at)
 
+  // A square of side 1 is a single cell, so its row and its bit have just changed places.
   prove mixed(bit, at % 64, 1) == bit and mixed(at % 64, bit, 1) == at % 64
 
-  unfold cell(start, at / 64, at % 64, bit)
+  unfold cell(start, at / 64, at % 64, bit)  // This is the cell that the first claim reads.
   unfold cell(start, at / 64, bit, at % 64)  // The same, the other way round.
 }
 
