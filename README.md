@@ -169,7 +169,7 @@ Words are stored as 64 bit columns. A pass reads only the columns in its mask, 5
 | The same, with a `count` at each step | 3 s |
 | Sort by all 64 bits, in 46 million passes | 0.8 s |
 
-With `max_held`, each `split` is sized before it's carried out, so a sort takes up to twice as long. A `count` looks afresh at each block that has responders, so programs that don't count pay nothing for it.
+With `max_held`, each `split` is sized before it's carried out, so a sort takes up to twice as long. With `all_or_nothing`, each run first copies the machine, which takes about 4 ms for these words. A `count` looks afresh at each block that has responders, so programs that don't count pay nothing for it.
 
 ## What's proved
 meaning.stet describes a plain machine, which keeps a list of words and follows the table of instructions above. The real one, with its bit columns, is proved against it for every memory and every program. proved.stet has the rules that span several calls, and `stet prove --list-claims` lists them all.
@@ -181,7 +181,7 @@ meaning.stet describes a plain machine, which keeps a list of words and follows 
 - Each count is exactly the number of responders at that moment, wherever it stands. It takes one step and no pass, selects nothing, and changes no word, tag, group or kept set. No other instruction adds or changes a count, and every run starts with none.
 - A run leaves the words and tags that the plain machine does, with the same selected records, counts and passes, even if it stops at a limit.
 - The exception is an all-or-nothing run that fails. It reports the same failure and outcome so far, but leaves the machine exactly as it was before the run.
-- Once it has begun, a run fails with `OutOfSteps` just when it has taken `max_steps` steps and the program hasn't ended.
+- Unless its bytes are refused, a run fails with `OutOfSteps` just when it has taken `max_steps` steps and the program hasn't ended.
 - A run never holds more than `max_held`. If its program is short enough, it fails with `OutOfRoom` just when it has a step left and that step would hold more, and that step isn't carried out. Otherwise the limit changes nothing.
 - A program that's longer than `max_held` + 1,000,000 bytes always fails with `OutOfRoom` and an empty outcome, leaves the machine as it was, and allocates under 1 KB.
 - Between instructions, the lists of selected records, of counts, of groups and of kept sets never have more than `max_held` entries, whatever the bytes. What that comes to in bytes is only measured.
