@@ -37,7 +37,7 @@ demo/main.stet scores a race by adding, erasing, stepping, finding a minimum and
 
 **If you don't trust the bytes, set both limits.** `max_steps` alone doesn't limit memory, and running out of memory ends the calling program. `max_held` alone doesn't stop an endless loop that stays within it.
 
-**With `max_held: n`, a program may be at most n + 1,000,000 bytes long.** A longer one fails with `OutOfRoom` and an empty outcome so far, whatever its bytes and whatever `max_steps` is. It isn't decoded, so the refusal takes under 1 KB and leaves the machine unchanged. A shorter one's length doesn't count as held records. `decode`, and a run without `max_held`, accept any length.
+**With `max_held: n`, a program may be at most n + 1,000,000 bytes long.** A longer one fails with `OutOfRoom` and an empty outcome so far, whatever its bytes and whatever `max_steps` is. It isn't decoded, so the refusal takes no memory that grows with its length, and the machine is unchanged. A shorter one's length doesn't count as held records. `decode`, and a run without `max_held`, accept any length.
 
 **So a run with `max_held: n` needs at most 60 MB, plus 410 bytes × n, plus a byte for each slot in the machine,** or 10 for each slot with `all_or_nothing`. Slots come in blocks of 512, and empty ones count too. That's on top of the machine and the bytes themselves, in a native build. It allows 350 bytes for each held record, and 60 to decode each byte of the program, which takes 25 in lists that double.
 
@@ -183,7 +183,7 @@ meaning.stet describes a plain machine, which keeps a list of words and follows 
 - The exception is an all-or-nothing run that fails. It reports the same failure and outcome so far, but leaves the machine exactly as it was before the run.
 - Unless its bytes are refused, a run fails with `OutOfSteps` just when it has taken `max_steps` steps and the program hasn't ended.
 - A run never holds more than `max_held`. If its program is short enough, it fails with `OutOfRoom` just when it has a step left and that step would hold more, and that step isn't carried out. Otherwise the limit changes nothing.
-- A program that's longer than `max_held` + 1,000,000 bytes always fails with `OutOfRoom` and an empty outcome, leaves the machine as it was, and allocates under 1 KB.
+- A program that's longer than `max_held` + 1,000,000 bytes always fails with `OutOfRoom` and an empty outcome, leaves the machine as it was, and is never decoded. The memory that the refusal takes is only tested.
 - Between instructions, the lists of selected records, of counts, of groups and of kept sets never have more than `max_held` entries, whatever the bytes. What that comes to in bytes is only measured.
 - `load` puts each record in the first empty slot, untagged, and overwrites no word. A program that neither writes nor erases changes no word. `records()`, `record_count()` and `responder_count()` report what's there.
 - `load` always ends without a panic, and so does a run with `max_steps`, whatever its bytes. Without `max_steps`, a run goes on until the program ends or it's out of room, and can only panic after 2^63 instructions.
@@ -207,12 +207,12 @@ meaning.stet describes a plain machine, which keeps a list of words and follows 
 
 **Where the proofs stop**
 - A routine's answer is proved only if it runs from its first instruction to its end. If you jump into the middle of it, or a limit stops it partway, the tags may be wrong, and an addition may leave totals that are neither the old number nor the sum. With `all_or_nothing`, a limit can't do that.
-- They assume the claims of Stet's own libraries and its model of what's allocated, and that memory doesn't run out.
+- They assume the claims of Stet's own libraries, and that memory doesn't run out.
 
 ## What's only tested
 - That the opcodes and operands are the bytes in the table above, the offset and problem in an `InvalidProgram`, which `InvalidLayout` an addition fails with, and the errors' messages.
 - That meaning.stet says what the table of instructions does, beyond the rules above. Generated programs are compared with a second model, tests/model.tests, which shares no code with it. The routines are also compared with ordinary arithmetic and sorting, up to a million words.
-- That a held record costs at most 300 bytes, or 350 with both groups and kept sets, that decoding takes at most 60 for each byte and `all_or_nothing` under 9 for each slot, and so the most memory that a run needs. Also that a sort needs room for just its responders. test/held.stet runs endless loops, the longest programs that a limit allows and a million-word sort under a cap on memory.
+- That a held record costs at most 300 bytes, or 350 with both groups and kept sets, that decoding takes at most 60 for each byte and `all_or_nothing` under 9 for each slot, and so the most memory that a run needs. Also that refusing 10,000,000 bytes takes under 1 MB, and that a sort needs room for just its responders. test/held.stet runs endless loops, the longest programs that a limit allows and a million-word sort under a cap on memory.
 - That deep conditions work in JavaScript and Wasm builds. test/deep.stet goes 1,000,000 deep, and test/deep_builds.sh runs it in both, under node.
 - The demo. Speed is only measured.
 

@@ -4,7 +4,6 @@
 
 pub module
 
-import cost
 import ./conditions
 import ./core/memory { Kept, Memory, SetAside }
 import ./instructions
@@ -159,7 +158,7 @@ pub fn Machine.run(
       and start.after(code, Int.max_value()).next != code.size
   }
 
-  // Bytes that are too long are refused, whatever they are, and the refusal takes under 1 KB.
+  // Bytes that are too long are refused, whatever they are, and are never decoded.
   claim if is_too_long {
     fails OutOfRoom(stop)
       and max_held == stop.max_held
@@ -167,7 +166,7 @@ pub fn Machine.run(
       and identical(self, old self)
   }
 
-  claim if is_too_long { cost.memory() < 1000 }
+  claim if is_too_long { instructions.decode never called }
 
   claim fails InvalidProgram(_) == (not is_too_long and instructions.decode(program) fails _)
   claim if fails InvalidProgram(_) { identical(self, old self) }
