@@ -1,13 +1,7 @@
-const odd = Pattern { bits: 1, mask: 1 }
-
-fn holding(records: [u64]) -> Machine {
-  var machine = Machine.new()
-  machine.load(records)
-  machine
-}
+import ./tests/helpers { even, machine_with, odd }
 
 test "a program rewrites its responders, and reports them with its passes" {
-  var machine = holding([0x11, 0x22, 0x33])
+  var machine = machine_with([0x11, 0x22, 0x33])
   outcome =
     machine.run(encode([:search(odd), :write(Pattern { bits: 0xaf, mask: 0xf0 }), :read_all]))
   expect outcome == Outcome { selected: [0xa1, 0xa3], passes: Passes { compares: 1, writes: 1 } }
@@ -15,14 +9,14 @@ test "a program rewrites its responders, and reports them with its passes" {
 }
 
 test "a loop steps through the responders" {
-  var machine = holding([7, 2, 3, 7])
+  var machine = machine_with([7, 2, 3, 7])
   outcome = machine.run(encode([:search(odd), :read_next, :jump_if_any(-1)]))
   expect outcome == Outcome { selected: [7, 3, 7], passes: Passes { compares: 1 } }
   expect machine.responder_count() == 0
 }
 
 test "tags last between runs, so the caller can step too" {
-  var machine = holding([7, 2, 3])
+  var machine = machine_with([7, 2, 3])
   _ = machine.run(encode([:search(odd)]))
   machine.load([5])
   answers: List<List<u64>> = [[7], [3], []]
@@ -38,7 +32,7 @@ test "an empty machine has no responders, but its passes still count" {
 }
 
 test "no part of an invalid program runs" {
-  var machine = holding([1, 2])
+  var machine = machine_with([1, 2])
   expect machine.run(encode([:search(anything), :erase]) + [0xff]) fails InvalidProgram {
     offset: 18,
     ..,
@@ -48,7 +42,7 @@ test "no part of an invalid program runs" {
 }
 
 test "max_steps stops an endless loop, and what was selected isn't lost" {
-  var machine = holding([1, 3])
+  var machine = machine_with([1, 3])
   program = encode([:search(odd), :read_next, :jump(0)])
   expect machine.run(program, max_steps: 99) fails OutOfSteps {
     max_steps: 99,
@@ -60,7 +54,7 @@ test "max_steps stops an endless loop, and what was selected isn't lost" {
 
 // A generated variation of the stepping loop did this, and was reported as possibly endless. It is.
 test "a loop that jumps back to its search starts over each time" {
-  var machine = holding([7, 2, 3])
+  var machine = machine_with([7, 2, 3])
   program = encode([:search(odd), :read_next, :jump_if_any(-2)])
   expect machine.run(program, max_steps: 9) fails OutOfSteps {
     so_far: Outcome { selected: [7, 7, 7], .. },
@@ -69,7 +63,7 @@ test "a loop that jumps back to its search starts over each time" {
 }
 
 test "a program may use all of its steps" {
-  var machine = holding([1])
+  var machine = machine_with([1])
   program = encode([:search(odd), :read_all])
   expect machine.run(program, max_steps: 2).selected == [1]
   expect machine.run(program, max_steps: 1) fails OutOfSteps { .. }
@@ -80,13 +74,13 @@ expect "{InvalidProgram { offset: 3, problem: :truncated }}"
   == "the instruction at byte 3 is cut short"
 
 test "resume goes back to the split, with the responders that it set aside" {
-  var machine = holding([2, 3, 4, 5])
+  var machine = machine_with([2, 3, 4, 5])
   outcome = machine.run(encode([:search(anything), :split(odd), :read_all, :resume]))
   expect outcome == Outcome { selected: [3, 5, 2, 4], passes: Passes { compares: 2 } }
 }
 
 test "resume_within takes a group only if its split is near enough, and else leaves it waiting" {
-  var machine = holding([1, 2])
+  var machine = machine_with([1, 2])
   count = u32(each(0, 1, 2, 3, 0xffff_ffff))
   program: List<Instruction> = [:search(anything), :split(odd), :read_all, :resume_within(count)]
   outcome = machine.run(encode(program + [:read_all, :resume]))
@@ -95,7 +89,7 @@ test "resume_within takes a group only if its split is near enough, and else lea
 }
 
 test "resume_within leaves a group whose split comes after it" {
-  var machine = holding([1, 2])
+  var machine = machine_with([1, 2])
   program = encode([
     :search(anything),
     :jump(3),
@@ -110,26 +104,26 @@ test "resume_within leaves a group whose split comes after it" {
 
 test "a split sets nothing aside if all of the responders match, or none do" {
   records: List<u64> = each([1, 3], [2, 4])
-  var machine = holding(records)
+  var machine = machine_with(records)
   expect machine.run(encode([:search(anything), :split(odd), :read_all, :resume])).selected
     == records
 }
 
 test "a word that's erased while it's set aside doesn't come back" {
-  var machine = holding([1, 2, 4])
+  var machine = machine_with([1, 2, 4])
   two = Pattern { bits: 2, mask: 2 }
   program = encode([:search(anything), :split(odd), :read_all, :search(two), :erase, :resume])
   expect machine.run(program).selected == [1, 4]
 }
 
 test "groups don't outlast their run" {
-  var machine = holding([1, 2])
+  var machine = machine_with([1, 2])
   _ = machine.run(encode([:search(anything), :split(odd)]))
   expect machine.run(encode([:resume, :read_all])).selected == [1]
 }
 
 test "a group whose words have all been erased resumes with no responders" {
-  var machine = holding([1, 2])
+  var machine = machine_with([1, 2])
   two = Pattern { bits: 2, mask: 2 }
   start: List<Instruction> = [:search(anything), :split(odd)]
   program = start + [:jump_if_any(2), :jump(4), :search(two), :erase, :resume]
@@ -140,7 +134,7 @@ test "a group whose words have all been erased resumes with no responders" {
 }
 
 test "stepping selects nothing from a group whose words have all been erased" {
-  var machine = holding([1, 2])
+  var machine = machine_with([1, 2])
   two = Pattern { bits: 2, mask: 2 }
   program = encode([:search(anything), :split(odd), :read_next, :search(two), :erase, :resume])
   expect machine.run(program).selected == [1]
@@ -151,12 +145,12 @@ test "each kind of compare reads every column of a full mask" {
   wanted: u64 = each(0, u64.max_value())
   exactly = Pattern { bits: wanted, mask: u64.max_value() }
   compare: Instruction = each(:search(exactly), :narrow(exactly), :prefer(exactly), :split(exactly))
-  var machine = holding([wanted, wanted ^ bit])
+  var machine = machine_with([wanted, wanted ^ bit])
   expect machine.run(encode([:search(anything), compare, :read_all])).selected == [wanted]
 }
 
 test "exclude untags the responders that match, and tags no other word" {
-  var machine = holding([1, 2, 3, 4])
+  var machine = machine_with([1, 2, 3, 4])
   two = Pattern { bits: 2, mask: 2 }
   expect machine.run(encode([:search(odd), :exclude(two), :read_all]))
     == Outcome { selected: [1], passes: Passes { compares: 2 } }
@@ -167,7 +161,7 @@ test "exclude untags the responders that match, and tags no other word" {
 const four_words: List<u64> = [0x31, 0x40, 0x11, 0x20]
 
 test "max_held stops a loop of read_all before the one that wouldn't fit" {
-  var machine = holding(four_words)
+  var machine = machine_with(four_words)
   program = encode([:search(anything), :read_all, :jump_if_any(-1)])
   so_far = Outcome { selected: four_words + four_words, passes: Passes { compares: 1 } }
   expect machine.run(program, max_held: 11) fails OutOfRoom(stop)
@@ -180,7 +174,7 @@ test "max_held stops a loop of read_all before the one that wouldn't fit" {
 }
 
 test "a split that wouldn't fit changes no tag and counts no pass" {
-  var machine = holding(four_words)
+  var machine = machine_with(four_words)
   program = encode([:search(anything), :split(odd), :jump(-2)])
   expect machine.run(program, max_held: 5) fails OutOfRoom { max_held: 5, so_far }
     and so_far == Outcome { passes: Passes { compares: 5 } }
@@ -188,7 +182,7 @@ test "a split that wouldn't fit changes no tag and counts no pass" {
 }
 
 test "a read_next that wouldn't fit leaves its word for a later run" {
-  var machine = holding(four_words)
+  var machine = machine_with(four_words)
   program = encode([:search(anything), :read_next, :jump_if_any(-1)])
   expect machine.run(program, max_held: 3) fails OutOfRoom { so_far, .. }
     and so_far.selected == [0x31, 0x40, 0x11]
@@ -197,7 +191,7 @@ test "a read_next that wouldn't fit leaves its word for a later run" {
 }
 
 test "a run that holds nothing needs no room" {
-  var machine = holding(four_words)
+  var machine = machine_with(four_words)
   program = encode([
     :search(anything),
     :write(Pattern { bits: 0, mask: 1 }),
@@ -212,8 +206,7 @@ test "a run that holds nothing needs no room" {
 }
 
 test "a group counts at its first size until it's resumed, though its words are erased" {
-  var machine = holding([1, 2, 4])
-  even = Pattern { bits: 0, mask: 1 }
+  var machine = machine_with([1, 2, 4])
   start: List<Instruction> = [:search(anything), :split(odd), :search(even), :erase]
   program = encode(start + [:resume, :search(odd), :read_all, :read_all])
   expect machine.run(program, max_held: 2).selected == [1, 1]
@@ -224,7 +217,7 @@ test "a group counts at its first size until it's resumed, though its words are 
 }
 
 test "invalid bytes are refused before either limit is looked at" {
-  var machine = holding(four_words)
+  var machine = machine_with(four_words)
   bytes = encode([:search(anything), :read_all]) + [0xff]
   expect machine.run(bytes, each(0, 99), max_held: 0) fails InvalidProgram { offset: 18, .. }
 }
@@ -233,7 +226,7 @@ expect "{OutOfRoom { max_held: 3, so_far: Outcome {} }}"
   == "the program would hold more records than max_held, which is 3"
 
 test "recall_tags and invert_tags use the set that was kept last, and aren't passes" {
-  var machine = holding([1, 2, 3, 4])
+  var machine = machine_with([1, 2, 3, 4])
   two = Pattern { bits: 2, mask: 2 }
   start: List<Instruction> = [:search(anything), :keep_tags, :narrow(odd), :keep_tags, :search(two)]
   cases: List<(List<Instruction>, List<u64>)> = [
@@ -252,21 +245,21 @@ test "recall_tags and invert_tags use the set that was kept last, and aren't pas
 }
 
 test "kept sets don't outlast their run, and without one the tags stay as they are" {
-  var machine = holding([1, 2])
+  var machine = machine_with([1, 2])
   _ = machine.run(encode([:search(anything), :keep_tags, :narrow(odd)]))
   move: Instruction = each(:recall_tags, :invert_tags, :drop_tags)
   expect machine.run(encode([move, :read_all])).selected == [1]
 }
 
 test "a word that's erased while its tag is kept doesn't come back" {
-  var machine = holding([1, 2, 3])
+  var machine = machine_with([1, 2, 3])
   move: Instruction = each(:recall_tags, :invert_tags)
   program = encode([:search(anything), :keep_tags, :narrow(odd), :erase, move, :read_all])
   expect machine.run(program).selected == [2] and machine.responder_count() == 1
 }
 
 test "a kept set counts at its first size until it's dropped" {
-  var machine = holding(four_words)
+  var machine = machine_with(four_words)
   start: List<Instruction> = [:search(anything), :keep_tags, :narrow(odd)]
   expect machine.run(encode(start), max_held: 3) fails OutOfRoom { .. }
   expect machine.run(encode(start + [:read_next]), max_held: 4) fails OutOfRoom { .. }

@@ -1,14 +1,10 @@
 import random
-import ./associative { Machine, OutOfRoom, Outcome, Passes, anything, encode }
-import ./tests/helpers { random_words }
-
-const odd = Pattern { bits: 1, mask: 1 }
-const whole_word = Field { start: 0, width: 64 }
+import ./associative { OutOfRoom, Outcome, Passes, anything, encode }
+import ./tests/helpers { machine_with, odd, random_words, whole_word }
 
 // Runs a routine on the records that match, and selects the responders that it leaves.
 fn left_by(routine: [Instruction], records: [u64], among: Pattern = anything) -> Outcome {
-  var machine = Machine.new()
-  machine.load(records)
+  var machine = machine_with(records)
   machine.run(encode([:search(among)]) + encode(routine) + encode([:read_all]))
 }
 
@@ -35,8 +31,7 @@ test "they agree with a plain scan of the responders" (field: Field, extra: List
 }
 
 fn sorted_on_machine(key: Field, records: [u64], among: Pattern = anything) -> Outcome {
-  var machine = Machine.new()
-  machine.load(records)
+  var machine = machine_with(records)
   outcome = machine.run(encode([:search(among)]) + encode(sort(key)))
   expect machine.records() == records
   outcome
@@ -73,8 +68,7 @@ test "sorting is stable, and takes a compare for each prefix" (
 
 // Checks every bit of every word against ordinary arithmetic, and the passes against their formula.
 fn expect_sums(records: [u64], addend: Field, total: Field, carry: Bit, among: Pattern) {
-  var machine = Machine.new()
-  machine.load(records)
+  var machine = machine_with(records)
   outcome = machine.run(encode(add(addend, total, carry, among)))
   passes = 1 + 4 * addend.width + 2 * (total.width - addend.width)
   expect outcome == Outcome { passes: Passes { compares: passes, writes: passes } }
@@ -90,7 +84,7 @@ fn expect_sums(records: [u64], addend: Field, total: Field, carry: Bit, among: P
   expect machine.records() == sums
 
   // The other form does the same to the responders of a search, and leaves them tagged.
-  var other = holding(records)
+  var other = machine_with(records)
   program = [:search(among)] + add_in_responders(addend, total, carry) + [:read_all]
   expect other.run(encode(program)) == Outcome {
     selected: sums.filter(word => (word ^ among.bits) & among.mask == 0),
@@ -138,7 +132,7 @@ test "a layout that would give wrong sums is refused" {
 }
 
 test "the responders may be chosen by their total, and need room for one set" {
-  var machine = holding([0x11, 0x21, 0x1f])
+  var machine = machine_with([0x11, 0x21, 0x1f])
   addition = add_in_responders(Field { start: 0, width: 4 }, high_digit, 8)
   program = encode([:search(high_digit.holding(1))] + addition + [:read_all])
   expect machine.run(program, max_held: 1) fails OutOfRoom { .. }
@@ -147,10 +141,9 @@ test "the responders may be chosen by their total, and need room for one set" {
 }
 
 test "routines that are joined do what they do in separate runs" (seed: u64) {
-  var rng = random.new(seed), joined = Machine.new(), separate = Machine.new()
+  var rng = random.new(seed)
   records = random_words(rng.below(700), rng.next())
-  joined.load(records)
-  separate.load(records)
+  var joined = machine_with(records), separate = machine_with(records)
 
   var program = List<Instruction>(), expected = Outcome {}
   for _ in 0..8 {
@@ -188,14 +181,8 @@ test "routines that are joined do what they do in separate runs" (seed: u64) {
 const high_digit = Field { start: 4, width: 4 }
 const split_by_parity: List<Instruction> = [:search(anything), :split(odd)]
 
-fn holding(records: [u64]) -> Machine {
-  var machine = Machine.new()
-  machine.load(records)
-  machine
-}
-
 test "a sort doesn't repeat what lies between it and an earlier split" {
-  var machine = holding([0x11, 0x12])
+  var machine = machine_with([0x11, 0x12])
   addition = add(Field { start: 0, width: 2 }, high_digit, 8)
   program = split_by_parity + addition + [:search(anything)] + sort(high_digit)
   expect machine.run(encode(program))
@@ -204,21 +191,21 @@ test "a sort doesn't repeat what lies between it and an earlier split" {
 }
 
 test "a loop can sort each group, and erase its greatest" {
-  var machine = holding([0x31, 0x40, 0x11, 0x20])
+  var machine = machine_with([0x31, 0x40, 0x11, 0x20])
   expect machine.run(encode(split_by_parity + sort(high_digit) + [:erase, :resume]))
     == Outcome { selected: [0x11, 0x31, 0x20, 0x40], passes: Passes { compares: 13, writes: 2 } }
   expect machine.records() == [0x11, 0x20]
 }
 
 test "a sort selects just the responders that it starts with" {
-  var machine = holding([0x31, 0x40, 0x11, 0x20])
+  var machine = machine_with([0x31, 0x40, 0x11, 0x20])
   expect machine.run(encode(split_by_parity + sort(high_digit)))
     == Outcome { selected: [0x11, 0x31], passes: Passes { compares: 7 } }
   expect machine.run(encode([:read_all])).selected == [0x31]
 }
 
 test "a saved sort that ends with a plain resume still takes every group" {
-  var machine = holding([0x31, 0x40, 0x11, 0x20])
+  var machine = machine_with([0x31, 0x40, 0x11, 0x20])
   splits =
     [0x80, 0x40, 0x20, 0x10].map(bit => Instruction.split(Pattern { bits: 0, mask: u64(bit) }))
   expect machine.run(encode(split_by_parity + splits + [:read_all, :resume]))
@@ -226,7 +213,7 @@ test "a saved sort that ends with a plain resume still takes every group" {
 }
 
 test "a sort needs room for just its responders" {
-  var machine = holding([0x31, 0x40, 0x11, 0x20])
+  var machine = machine_with([0x31, 0x40, 0x11, 0x20])
   program = encode([:search(anything)] + sort(high_digit))
   expect machine.run(program, max_held: 4)
     == Outcome { selected: [0x11, 0x20, 0x31, 0x40], passes: Passes { compares: 8 } }

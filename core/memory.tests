@@ -1,7 +1,7 @@
 import ../patterns { anything }
-import ../tests/helpers { random_words }
+import ../tests/helpers { odd, random_words }
 
-fn holding(words: [u64]) -> Memory {
+fn memory_with(words: [u64]) -> Memory {
   var memory = Memory.new()
   memory.load(words)
   memory
@@ -16,14 +16,14 @@ fn Memory.responder_words(self) -> List<u64> {
 test "records come back as they were loaded, at the edges of lanes and blocks" {
   words = random_words(each(0, 1, 6, 7, 63, 64, 65, 511, 512, 513, 1500), 1)
   first_batch = min(each(0, 1, 64, 512), words.size)
-  var memory = holding(words[..first_batch])
+  var memory = memory_with(words[..first_batch])
   memory.load(words[first_batch..])
   expect memory.words() == words and memory.record_count() == words.size
 }
 
 test "a search finds the words that match" (seed: u64, bits: u64, mask: u64) {
   words = random_words(700, seed) + [bits]
-  var memory = holding(words)
+  var memory = memory_with(words)
   memory.search(Pattern { bits, mask })
   expected = words.filter(word => word & mask == bits & mask)
   expect memory.responder_words() == expected and memory.responder_count() == expected.size
@@ -31,7 +31,7 @@ test "a search finds the words that match" (seed: u64, bits: u64, mask: u64) {
 
 test "a search can tell words apart by any one bit" {
   bit = u64(1) << each(0..64)
-  var memory = holding([bit, 0, ~bit])
+  var memory = memory_with([bit, 0, ~bit])
   memory.search(Pattern { bits: u64.max_value(), mask: bit })
   expect memory.responder_words() == [bit]
   memory.search(Pattern { bits: 0, mask: bit })
@@ -40,15 +40,15 @@ test "a search can tell words apart by any one bit" {
 
 test "slots that were never filled don't match" {
   size = each(0, 1, 513)
-  var memory = holding(List.filled(size, u64(0)))
+  var memory = memory_with(List.filled(size, u64(0)))
   memory.search(each(anything, Pattern { bits: 0, mask: u64.max_value() }))
   expect memory.responder_count() == size
 }
 
 test "a write changes only the masked bits of tagged words" (seed: u64, bits: u64, mask: u64) {
   words = random_words(700, seed)
-  var memory = holding(words)
-  memory.search(Pattern { bits: 1, mask: 1 })
+  var memory = memory_with(words)
+  memory.search(odd)
   memory.write(Pattern { bits, mask })
   for at, word in memory.words() {
     if words[at] & 1 == 1 {
@@ -61,7 +61,7 @@ test "a write changes only the masked bits of tagged words" (seed: u64, bits: u6
 
 test "stepping visits each responder once, in storage order" (seed: u64, mask: u8) {
   words = random_words(1100, seed)
-  var memory = holding(words), visited = List<u64>()
+  var memory = memory_with(words), visited = List<u64>()
   memory.search(Pattern { bits: 0, mask })
   while memory.read_next() is some(word) { visited.push(word) }
   expect visited == words.filter(word => word & u64(mask) == 0)
@@ -70,7 +70,7 @@ test "stepping visits each responder once, in storage order" (seed: u64, mask: u
 
 test "narrowing keeps the responders that match both patterns" (seed: u64, first: u8, second: u8) {
   words = random_words(1100, seed)
-  var memory = holding(words)
+  var memory = memory_with(words)
   memory.search(Pattern { bits: 0, mask: first })
   memory.narrow(Pattern { bits: 0, mask: second })
   expected = words.filter(word => word & u64(first | second) == 0)
@@ -80,7 +80,7 @@ test "narrowing keeps the responders that match both patterns" (seed: u64, first
 }
 
 test "an erased word doesn't match, though its bits are still in the columns" {
-  var memory = holding([5, 6, 5])
+  var memory = memory_with([5, 6, 5])
   memory.search(Pattern { bits: 5, mask: 7 })
   memory.erase()
   expect memory.record_count() == 1 and not memory.has_responders()
@@ -91,8 +91,9 @@ test "an erased word doesn't match, though its bits are still in the columns" {
 }
 
 test "new records fill the empty slots in order, and inherit no bits or tags" {
-  var memory = holding(List.filled_by(1100, at => if at % 550 == 3 { u64.max_value() } else { 2 }))
-  memory.search(Pattern { bits: 1, mask: 1 })
+  var memory =
+    memory_with(List.filled_by(1100, at => if at % 550 == 3 { u64.max_value() } else { 2 }))
+  memory.search(odd)
   memory.erase()
   memory.search(anything)
   memory.load([7, 8, 9])

@@ -2,23 +2,18 @@ import associative {
   Field, Instruction, Machine, OutOfRoom, OutOfSteps, Outcome, Passes, Pattern, anything, encode,
 }
 import associative/routines
+import ./helpers { even, machine_with }
 
 const total = Field { start: 0, width: 8 }
 const addend = Field { start: 8, width: 8 }
 const loaded = total.pack(127) | addend.pack(1)
-
-fn holding(records: [u64]) -> Machine {
-  var machine = Machine.new()
-  machine.load(records)
-  machine
-}
 
 fn addition() -> List<u8> { encode(routines.add(addend, total, carry: 16)) }
 
 test "an addition that runs out of steps is undone, so it can be run again" {
   (max_steps, compares, writes) = each((34, 17, 17), (60, 30, 30), (65, 33, 32))
   so_far = Outcome { passes: Passes { compares, writes } }
-  var machine = holding([loaded])
+  var machine = machine_with([loaded])
   expect machine.run(addition(), max_steps, all_or_nothing: true) fails OutOfSteps(stop)
     and stop == OutOfSteps { max_steps, so_far }
   expect machine.records() == [loaded] and machine.responder_count() == 0
@@ -29,14 +24,14 @@ test "an addition that runs out of steps is undone, so it can be run again" {
 }
 
 test "nothing is undone unless the caller asks" {
-  var machine = holding([loaded])
+  var machine = machine_with([loaded])
   expect machine.run(addition(), max_steps: 34) fails OutOfSteps { .. }
   expect total.get(machine.records()[0]) == 112
 }
 
 fn with_evens_tagged() -> Machine {
-  var machine = holding([1, 2, 3, 4])
-  _ = machine.run(encode([:search(Pattern { bits: 0, mask: 1 })]))
+  var machine = machine_with([1, 2, 3, 4])
+  _ = machine.run(encode([:search(even)]))
   machine
 }
 

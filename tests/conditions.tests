@@ -1,41 +1,17 @@
 import associative {
-  Comparison, Condition, Field, Instruction, Machine, OutOfSteps, Outcome, Passes, Pattern,
-  anything, encode,
+  Comparison, Condition, Field, Instruction, OutOfSteps, Outcome, Passes, Pattern, anything, encode,
 }
 import random
 import associative/routines { add_in_responders, choose, sort }
-import ./helpers { random_condition, random_words }
+import ./helpers { machine_with, odd, random_condition, random_words, whole_word }
 import ./model
+import ./shop { a, b, c, d, e, f, fee, item, items, level, price, stock }
 
-const odd = Pattern { bits: 1, mask: 1 }
-const whole_word = Field { start: 0, width: 64 }
-const price = Field { start: 0, width: 16 }
-const stock = Field { start: 16, width: 8 }
-const level = Field { start: 24, width: 4 }
-const fee = Field { start: 28, width: 8 }
-
-fn item(values: [u64; 4]) -> u64 {
-  price.pack(values[0]) | stock.pack(values[1]) | level.pack(values[2]) | fee.pack(values[3])
-}
-
-const a = item([999, 3, 5, 1])
-const b = item([1000, 16, 15, 200])
-const c = item([4999, 0, 0, 1])
-const d = item([5000, 7, 7, 9])
-const e = item([65535, 2, 9, 2])
-const f = item([2500, 4, 12, 0])
-const items: List<u64> = [a, b, c, d, e, f]
 const mid: Condition = :range(price, 1000, 4999)
 const low: Condition = :fields(stock, :less, level)
 
-fn holding(records: [u64]) -> Machine {
-  var machine = Machine.new()
-  machine.load(records)
-  machine
-}
-
 fn chosen(records: [u64], condition: Condition, among: Pattern = anything) -> Outcome {
-  var machine = holding(records)
+  var machine = machine_with(records)
   outcome = machine.run(encode([:search(among)] + choose(condition) + [:read_all]))
   expect machine.records() == records
   outcome
@@ -81,7 +57,7 @@ test "any condition agrees with ordinary arithmetic, in its stated passes and ro
     records = random_words(rng.below(if round == 0 { 1200 } else { 30 }), rng.next())
     condition = random_condition(edit rng, 3)
     responders = records.filter(word => word & 1 == 1)
-    var machine = holding(records)
+    var machine = machine_with(records)
     _ = machine.run(encode([:search(odd)]))
 
     room = (model.depth(condition) + 2) * max(responders.size, 1)
@@ -137,7 +113,7 @@ test "a number may be too large for its field" {
 expect chosen(items, :not(mid), odd).selected == [a, e]
 
 test "an erased word meets no condition" {
-  var machine = holding(items)
+  var machine = machine_with(items)
   _ = machine.run(encode([:search(whole_word.holding(c)), :erase]))
   cases: List<(Condition, List<u64>)> = [
     (:number(price, :unequal, 1000), [a, d, e, f]),
@@ -160,7 +136,7 @@ test "numbers are unsigned, up to 64 bits" {
 }
 
 test "a condition on the total can choose the words to add in" {
-  var machine = holding(items)
+  var machine = machine_with(items)
   choice = choose(:any([mid, :number(price, :greater, 60000)]))
   outcome = machine.run(
     encode([:search(anything)] + choice + add_in_responders(fee, price, 36) + [:read_all])
@@ -177,7 +153,7 @@ test "a condition on the total can choose the words to add in" {
 }
 
 test "a condition can be applied to each group" {
-  var machine = holding(items)
+  var machine = machine_with(items)
   start: List<Instruction> = [:search(anything), :split(odd)]
   program = start + choose(:number(price, :at_least, 1000)) + [:read_all, :resume]
   expect machine.run(encode(program)).selected == [c, e, b, d, f]
@@ -231,13 +207,13 @@ test "two fields may overlap" {
 }
 
 test "the chosen words can be sorted" {
-  var machine = holding(items)
+  var machine = machine_with(items)
   program = [:search(anything)] + choose(:any([mid, low])) + sort(price)
   expect machine.run(encode(program)).selected == [a, b, f, c, e]
 }
 
 test "a condition in an endless loop gives back its room each time" {
-  var machine = holding(items)
+  var machine = machine_with(items)
   body = [:search(anything)] + choose(:any([mid, low]))
   program = encode(body + [:jump(i32(-body.size))])
   expect machine.run(program, max_steps: 1_000_000, max_held: 1000) fails OutOfSteps { .. }
@@ -251,7 +227,7 @@ test "no routine disturbs a set that the program has kept" {
     add_in_responders(fee, price, 36),
     sort(price),
   )
-  var machine = holding(items)
+  var machine = machine_with(items)
   start: List<Instruction> = [
     :search(anything),
     :keep_tags,

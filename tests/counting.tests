@@ -1,31 +1,17 @@
 import associative {
-  Field, Instruction, Machine, OutOfRoom, OutOfSteps, Outcome, Passes, anything, encode,
+  Instruction, Machine, OutOfRoom, OutOfSteps, Outcome, Passes, anything, encode,
 }
 import associative/routines { choose }
+import ./helpers { machine_with }
+import ./shop { a, b, c, items, price, stock }
 
-const price = Field { start: 0, width: 16 }
-const stock = Field { start: 16, width: 8 }
 const sold_out = stock.holding(0)
-
-const a = price.pack(999) | stock.pack(3)
-const b = price.pack(1000) | stock.pack(16)
-const c = price.pack(4999) | stock.pack(0)
-const d = price.pack(5000) | stock.pack(7)
-const e = price.pack(65535) | stock.pack(2)
-const f = price.pack(2500) | stock.pack(4)
-const items: List<u64> = [a, b, c, d, e, f]
 const one_compare = Passes { compares: 1 }
-
-fn shop() -> Machine {
-  var machine = Machine.new()
-  machine.load(items)
-  machine
-}
 
 fn after_search(program: [Instruction]) -> List<u8> { encode([:search(anything)] + program) }
 
 test "counting adds its counts to the outcome, and changes nothing else" {
-  var machine = shop()
+  var machine = machine_with(items)
   counted = machine.run(after_search([:count, :count, :read_all]))
   expect counted == Outcome { selected: items, passes: one_compare, counts: [6, 6] }
   expect machine.run(after_search([:read_all])) == Outcome { ..counted, counts: [] }
@@ -33,13 +19,13 @@ test "counting adds its counts to the outcome, and changes nothing else" {
 }
 
 test "a count may be 0" {
-  var empty = Machine.new(), untagged = shop()
+  var empty = Machine.new(), untagged = machine_with(items)
   expect empty.run(after_search([:count])) == Outcome { passes: one_compare, counts: [0] }
   expect untagged.run([0x23]) == Outcome { counts: [0] }
 }
 
 test "one run counts three price bands" {
-  var machine = shop()
+  var machine = machine_with(items)
   program = [:keep_tags]
     + choose(:number(price, :less, 1000))
     + [:count, :recall_tags]
@@ -52,7 +38,7 @@ test "one run counts three price bands" {
 }
 
 test "a group isn't counted until it's resumed" {
-  var machine = shop()
+  var machine = machine_with(items)
   expect machine.run(after_search([:split(sold_out), :count, :read_next, :resume]), max_steps: 99)
     == Outcome { selected: [c, a], passes: Passes { compares: 2 }, counts: [1, 5] }
 }
@@ -60,7 +46,7 @@ test "a group isn't counted until it's resumed" {
 const countdown: List<Instruction> = [:count, :read_next, :jump_if_any(-2)]
 
 test "a loop counts each time round, and each count takes a step" {
-  var machine = shop()
+  var machine = machine_with(items)
   expect machine.run(after_search(countdown), max_steps: 19)
     == Outcome { selected: items, passes: one_compare, counts: [6, 5, 4, 3, 2, 1] }
   expect machine.run(after_search(countdown), max_steps: 5) fails OutOfSteps { so_far, .. }
@@ -68,7 +54,7 @@ test "a loop counts each time round, and each count takes a step" {
 }
 
 test "a kept set isn't counted until it's recalled, and each run starts a new list" {
-  var machine = shop()
+  var machine = machine_with(items)
   program =
     after_search([:keep_tags, :narrow(sold_out), :count, :erase, :count, :recall_tags, :count])
   expect machine.run(program).counts == [1, 0, 5]
@@ -76,7 +62,7 @@ test "a kept set isn't counted until it's recalled, and each run starts a new li
 }
 
 test "a count takes the room of one record, however many words respond" {
-  var machine = shop()
+  var machine = machine_with(items)
   expect machine.run(after_search([:count]), max_held: 1).counts == [6]
   expect machine.run(after_search(countdown), 99, max_held: 4) fails OutOfRoom { so_far, .. }
     and so_far == Outcome { selected: [a, b], passes: one_compare, counts: [6, 5] }

@@ -1,7 +1,18 @@
 import random
+import ../associative { Machine }
 import ../conditions { Comparison, Condition }
 import ../instructions { Instruction }
 import ../patterns { Field, Pattern }
+
+pub const odd = Pattern { bits: 1, mask: 1 }
+pub const even = Pattern { bits: 0, mask: 1 }
+pub const whole_word = Field { start: 0, width: 64 }
+
+pub fn machine_with(records: [u64]) -> Machine {
+  var machine = Machine.new()
+  machine.load(records)
+  machine
+}
 
 pub fn random_words(count: Size, seed: u64) -> List<u64> {
   var rng = random.new(seed)

@@ -1,6 +1,5 @@
-import associative {
-  InvalidProgram, Machine, OutOfRoom, Outcome, Pattern, anything, decode, encode,
-}
+import associative { InvalidProgram, Machine, OutOfRoom, Outcome, anything, decode, encode }
+import ./helpers { even, machine_with }
 
 const keep_first: u8 = 0x20
 const count: u8 = 0x23
@@ -37,9 +36,8 @@ test "bytes that are too long are out of room even if they aren't a program" {
 }
 
 test "the limit is on bytes and not instructions, and none of a longer program runs" {
-  var machine = Machine.new()
-  machine.load([1, 2])
-  _ = machine.run(encode([:search(Pattern { bits: 0, mask: 1 })]))
+  var machine = machine_with([1, 2])
+  _ = machine.run(encode([:search(even)]))
 
   // That's 60,001 instructions, in 1,020,001 bytes.
   bytes = encode([:erase] + List.filled_by(60_000, _ => :search(anything)))
