@@ -4,47 +4,61 @@ import associative/routines
 import ./helpers { random_condition, random_words, with_jumps_inside }
 import ./model { Model }
 
-fn expect_same_run(
-  edit machine: Machine,
-  edit model: Model,
-  program: [Instruction],
+// A machine and a model that have been given the same records and programs.
+type Pair { machine: Machine, model: Model }
+
+fn Pair.new(records: [u64] = []) -> Pair {
+  var pair = Pair { machine: Machine.new(), model: Model.new() }
+  pair.load(records)
+  pair
+}
+
+fn Pair.load(edit self, records: [u64]) {
+  @machine.load(records)
+  @model.load(records)
+}
+
+// The program's jumps may go anywhere, since they're first brought inside it.
+fn Pair.expect_same_run(
+  edit self,
+  generated: [Instruction],
   max_steps: Size = 30,
   routine_ends: Map<Int, Int> = Map(),
   max_held: Size? = none,
   all_or_nothing: Bool = false,
 ) {
-  before = copy model
-  (expected, stop) = model.run(program, max_steps, max_held, routine_ends)
-  if all_or_nothing and stop is not :ended { model = before }
+  program = with_jumps_inside(generated)
+  before = copy @model
+  (expected, stop) = @model.run(program, max_steps, max_held, routine_ends)
+  if all_or_nothing and stop is not :ended { @model = before }
 
   bytes = encode(program)
   match stop {
-    :ended => expect machine.run(bytes, max_steps, max_held, all_or_nothing) == expected
+    :ended => expect @machine.run(bytes, max_steps, max_held, all_or_nothing) == expected
     :out_of_steps => {
-      expect machine.run(bytes, max_steps, max_held, all_or_nothing) fails OutOfSteps { so_far, .. }
-        and so_far == expected
+      expect @machine.run(bytes, max_steps, max_held, all_or_nothing) fails OutOfSteps(failure)
+        and failure.so_far == expected
     }
     :out_of_room => {
-      expect machine.run(bytes, max_steps, max_held, all_or_nothing) fails OutOfRoom { so_far, .. }
-        and so_far == expected
+      expect @machine.run(bytes, max_steps, max_held, all_or_nothing) fails OutOfRoom(failure)
+        and failure.so_far == expected
     }
   }
 
-  expect machine.records() == model.records()
-  expect machine.record_count() == model.records().size
-  expect machine.responder_count() == model.responders().size
-  expect machine.run(encode([:read_all])).selected == model.responders()
+  expect @machine.records() == @model.records()
+  expect @machine.record_count() == @model.records().size
+  expect @machine.responder_count() == @model.responders().size
+  expect @machine.run(encode([:read_all])).selected == @model.responders()
 }
 
 test "generated programs run as they do on the model" (
   records: List<u64>,
   programs: List<List<Instruction>>,
 ) {
-  var machine = Machine.new(), model = Model.new()
+  var pair = Pair.new()
   for program in programs {
-    machine.load(records)
-    model.load(records)
-    expect_same_run(edit machine, edit model, with_jumps_inside(program))
+    pair.load(records)
+    pair.expect_same_run(program)
   }
 }
 
@@ -53,6 +67,11 @@ fn random_pattern(edit rng: random.Rng) -> Pattern {
   var mask: u64 = if rng.below(20) == 0 { rng.next() } else { 0 }
   for _ in 0..rng.below(if rng.chance(0.7) { 3 } else { 12 }) { mask |= u64(1) << rng.below(64) }
   Pattern { bits: rng.next(), mask }
+}
+
+// Looks at one bit, among this many of the lowest, so about half of any random words match.
+fn one_bit_pattern(edit rng: random.Rng, among_bits: Int = 64) -> Pattern {
+  Pattern { bits: rng.next(), mask: u64(1) << rng.below(among_bits) }
 }
 
 fn random_instruction(edit rng: random.Rng, pattern: Pattern) -> Instruction {
@@ -93,17 +112,15 @@ fn random_instruction(edit rng: random.Rng, pattern: Pattern) -> Instruction {
 
 // Generated lists are too short to fill a block.
 test "so do programs on several blocks, with holes that are filled again" (seed: u64) {
-  var rng = random.new(seed), machine = Machine.new(), model = Model.new()
+  var rng = random.new(seed), pair = Pair.new()
   for round in 0..5 {
-    records = random_words(rng.below(if round == 0 { 1600 } else { 300 }), rng.next())
-    machine.load(records)
-    model.load(records)
+    pair.load(random_words(rng.below(if round == 0 { 1600 } else { 300 }), rng.next()))
     program = List.filled_by(rng.below(12), _ => {
       pattern = random_pattern(edit rng)
       random_instruction(edit rng, pattern)
     })
 
-    expect_same_run(edit machine, edit model, with_jumps_inside(program))
+    pair.expect_same_run(program)
   }
 }
 
@@ -115,27 +132,20 @@ test "so do programs on words that are nearly alike" (seed: u64) {
     base = rng.next()
     varying = u64(1) << rng.below(64) | u64(1) << rng.below(64)
     records = List.filled_by(1 + rng.below(4), _ => base ^ (rng.next() & varying))
-    var machine = Machine.new(), model = Model.new()
-    machine.load(records)
-    model.load(records)
-
+    var pair = Pair.new(records)
     program = List.filled_by(16, _ => {
       ignored = rng.next() & varying
       random_instruction(edit rng, Pattern { bits: base ^ (rng.next() & varying), mask: ~ignored })
     })
 
-    expect_same_run(edit machine, edit model, with_jumps_inside(program))
+    pair.expect_same_run(program)
   }
 }
 
 // A mask of one bit picks words from every block, and a random word's mask from one or none. These
 // words are their slots' numbers, so a kept set and the responders can each lack any of the blocks.
 test "so do programs that keep the tags of just some blocks" (seed: u64) {
-  var rng = random.new(seed), machine = Machine.new(), model = Model.new()
-  records = List.filled_by(2100, n => u64(n))
-  machine.load(records)
-  model.load(records)
-
+  var rng = random.new(seed), pair = Pair.new(List.filled_by(2100, n => u64(n)))
   var program = List<Instruction>()
   for _ in 0..4 {
     patterns = List.filled_by(3, _ => Pattern { bits: rng.next(), mask: rng.next() & 0x601 })
@@ -143,26 +153,24 @@ test "so do programs that keep the tags of just some blocks" (seed: u64) {
     program += [random_instruction(edit rng, patterns[2]), :invert_tags, :read_all]
   }
 
-  expect_same_run(edit machine, edit model, with_jumps_inside(program))
+  pair.expect_same_run(program)
 }
 
 // Each machine runs several programs, so some begin where another ran out of room.
 test "a run stops just where it would hold more than max_held" (seed: u64) {
   var rng = random.new(seed)
   for round in 0..20 {
-    var machine = Machine.new(), model = Model.new()
+    var pair = Pair.new()
     for _ in 0..3 {
-      records = random_words(rng.below(if round == 0 { 700 } else { 6 }), rng.next())
-      machine.load(records)
-      model.load(records)
+      pair.load(random_words(rng.below(if round == 0 { 700 } else { 6 }), rng.next()))
       var program: List<Instruction> = [:search(anything)]
       for _ in 0..rng.below(12) {
-        pattern = Pattern { bits: rng.next(), mask: u64(1) << rng.below(64) }
+        pattern = one_bit_pattern(edit rng)
         program.push(random_instruction(edit rng, pattern))
       }
 
-      max_held = Size(rng.below(2 * machine.record_count() + 1))
-      expect_same_run(edit machine, edit model, with_jumps_inside(program), max_held: max_held)
+      max_held = Size(rng.below(2 * pair.machine.record_count() + 1))
+      pair.expect_same_run(program, max_held: max_held)
     }
   }
 }
@@ -173,22 +181,18 @@ test "an all-or-nothing run leaves no trace if it stops, and is like any other i
 ) {
   var rng = random.new(seed)
   for round in 0..10 {
-    var machine = Machine.new(), model = Model.new()
+    var pair = Pair.new()
     for _ in 0..5 {
-      records = random_words(rng.below(if round == 0 { 500 } else { 6 }), rng.next())
-      machine.load(records)
-      model.load(records)
+      pair.load(random_words(rng.below(if round == 0 { 500 } else { 6 }), rng.next()))
       program = List.filled_by(rng.below(16), _ => {
-        pattern = Pattern { bits: rng.next(), mask: u64(1) << rng.below(64) }
+        pattern = one_bit_pattern(edit rng)
         random_instruction(edit rng, pattern)
       })
 
-      expect_same_run(
-        edit machine,
-        edit model,
-        with_jumps_inside(program),
+      pair.expect_same_run(
+        program,
         max_steps: rng.below(20),
-        max_held: Size(rng.below(machine.record_count() + 1)),
+        max_held: Size(rng.below(pair.machine.record_count() + 1)),
         all_or_nothing: rng.chance(0.7),
       )
     }
@@ -212,14 +216,10 @@ fn random_routine(edit rng: random.Rng) -> List<Instruction> {
 test "a routine does what it does by itself, among any other instructions" (seed: u64) {
   var rng = random.new(seed)
   for _ in 0..40 {
-    records = random_words(rng.below(12), rng.next())
-    var machine = Machine.new(), model = Model.new()
-    machine.load(records)
-    model.load(records)
-
+    var pair = Pair.new(random_words(rng.below(12), rng.next()))
     var program: List<Instruction> = [:search(anything)], routine_ends = Map<Int, Int>()
     for _ in 0..10 {
-      pattern = Pattern { bits: rng.next(), mask: u64(1) << rng.below(8) }
+      pattern = one_bit_pattern(edit rng, among_bits: 8)
       match rng.below(4) {
         0 => {
           start = program.size
@@ -231,6 +231,6 @@ test "a routine does what it does by itself, among any other instructions" (seed
       }
     }
 
-    expect_same_run(edit machine, edit model, with_jumps_inside(program), 200, routine_ends)
+    pair.expect_same_run(program, 200, routine_ends)
   }
 }
