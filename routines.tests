@@ -1,6 +1,8 @@
 import random
 import ./associative { OutOfRoom, Outcome, Passes, anything, encode }
-import ./tests/helpers { machine_with, odd, random_words, whole_word }
+import ./tests/helpers { four_words, high_digit, machine_with, odd, random_words, whole_word }
+
+// ## The minimum and the maximum
 
 // Runs a routine on the records that match, and selects the responders that it leaves.
 fn left_by(routine: [Instruction], records: [u64], among: Pattern = anything) -> Outcome {
@@ -29,6 +31,8 @@ test "they agree with a plain scan of the responders" (field: Field, extra: List
   expect left_by(maximum(field), records, odd).selected
     == candidates.filter(word => field.get(word) == keys.max())
 }
+
+// ## Sorting
 
 fn sorted_on_machine(key: Field, records: [u64], among: Pattern = anything) -> Outcome {
   var machine = machine_with(records)
@@ -65,6 +69,51 @@ test "sorting is stable, and takes a compare for each prefix" (
 
   expect outcome.passes == Passes { compares: 1 + prefixes }
 }
+
+test "a sort needs room for just its responders" {
+  var machine = machine_with(four_words)
+  program = encode([:search(anything)] + sort(high_digit))
+  expect machine.run(program, max_held: 4)
+    == Outcome { selected: [0x11, 0x20, 0x31, 0x40], passes: Passes { compares: 8 } }
+  expect machine.run(program, max_held: 3) fails OutOfRoom { .. }
+}
+
+// ## Sorting after the program's own splits
+
+const split_by_parity: List<Instruction> = [:search(anything), :split(odd)]
+
+test "a sort selects just the responders that it starts with" {
+  var machine = machine_with(four_words)
+  expect machine.run(encode(split_by_parity + sort(high_digit)))
+    == Outcome { selected: [0x11, 0x31], passes: Passes { compares: 7 } }
+  expect machine.run(encode([:read_all])).selected == [0x31]
+}
+
+test "a sort doesn't repeat what lies between it and an earlier split" {
+  var machine = machine_with([0x11, 0x12])
+  addition = add(Field { start: 0, width: 2 }, high_digit, 8)
+  program = split_by_parity + addition + [:search(anything)] + sort(high_digit)
+  expect machine.run(encode(program))
+    == Outcome { selected: [0x21, 0x32], passes: Passes { compares: 20, writes: 13 } }
+  expect machine.records() == [0x21, 0x32]
+}
+
+test "a loop can sort each group, and erase its greatest" {
+  var machine = machine_with(four_words)
+  expect machine.run(encode(split_by_parity + sort(high_digit) + [:erase, :resume]))
+    == Outcome { selected: [0x11, 0x31, 0x20, 0x40], passes: Passes { compares: 13, writes: 2 } }
+  expect machine.records() == [0x11, 0x20]
+}
+
+test "a saved sort that ends with a plain resume still takes every group" {
+  var machine = machine_with(four_words)
+  splits =
+    [0x80, 0x40, 0x20, 0x10].map(bit => Instruction.split(Pattern { bits: 0, mask: u64(bit) }))
+  expect machine.run(encode(split_by_parity + splits + [:read_all, :resume]))
+    == Outcome { selected: [0x11, 0x31, 0x20, 0x40], passes: Passes { compares: 13 } }
+}
+
+// ## Addition
 
 // Checks every bit of every word against ordinary arithmetic, and the passes against their formula.
 fn expect_sums(records: [u64], addend: Field, total: Field, carry: Bit, among: Pattern) {
@@ -119,6 +168,15 @@ test "sums in any layout, in just the words that match" (seed: u64, stray_bits: 
   expect_sums(random_words(600, seed), fields[0], fields[1], fields[2].start, among)
 }
 
+test "the responders may be chosen by their total, and need room for one set" {
+  var machine = machine_with([0x11, 0x21, 0x1f])
+  addition = add_in_responders(Field { start: 0, width: 4 }, high_digit, 8)
+  program = encode([:search(high_digit.holding(1))] + addition + [:read_all])
+  expect machine.run(program, max_held: 1) fails OutOfRoom { .. }
+  expect machine.run(program, max_held: 2).selected == [0x21, 0x10f]
+  expect machine.records() == [0x21, 0x21, 0x10f]
+}
+
 test "a layout that would give wrong sums is refused" {
   low = Field { start: 0, width: 4 }
   high = Field { start: 4, width: 4 }
@@ -131,14 +189,7 @@ test "a layout that would give wrong sums is refused" {
   expect add_in_responders(Field { start: 9, width: 5 }, high, 8) fails :addend_too_wide
 }
 
-test "the responders may be chosen by their total, and need room for one set" {
-  var machine = machine_with([0x11, 0x21, 0x1f])
-  addition = add_in_responders(Field { start: 0, width: 4 }, high_digit, 8)
-  program = encode([:search(high_digit.holding(1))] + addition + [:read_all])
-  expect machine.run(program, max_held: 1) fails OutOfRoom { .. }
-  expect machine.run(program, max_held: 2).selected == [0x21, 0x10f]
-  expect machine.records() == [0x21, 0x21, 0x10f]
-}
+// ## Joining routines
 
 test "routines that are joined do what they do in separate runs" (seed: u64) {
   var rng = random.new(seed)
@@ -176,46 +227,4 @@ test "routines that are joined do what they do in separate runs" (seed: u64) {
   }
 
   expect joined.records() == separate.records()
-}
-
-const high_digit = Field { start: 4, width: 4 }
-const split_by_parity: List<Instruction> = [:search(anything), :split(odd)]
-
-test "a sort doesn't repeat what lies between it and an earlier split" {
-  var machine = machine_with([0x11, 0x12])
-  addition = add(Field { start: 0, width: 2 }, high_digit, 8)
-  program = split_by_parity + addition + [:search(anything)] + sort(high_digit)
-  expect machine.run(encode(program))
-    == Outcome { selected: [0x21, 0x32], passes: Passes { compares: 20, writes: 13 } }
-  expect machine.records() == [0x21, 0x32]
-}
-
-test "a loop can sort each group, and erase its greatest" {
-  var machine = machine_with([0x31, 0x40, 0x11, 0x20])
-  expect machine.run(encode(split_by_parity + sort(high_digit) + [:erase, :resume]))
-    == Outcome { selected: [0x11, 0x31, 0x20, 0x40], passes: Passes { compares: 13, writes: 2 } }
-  expect machine.records() == [0x11, 0x20]
-}
-
-test "a sort selects just the responders that it starts with" {
-  var machine = machine_with([0x31, 0x40, 0x11, 0x20])
-  expect machine.run(encode(split_by_parity + sort(high_digit)))
-    == Outcome { selected: [0x11, 0x31], passes: Passes { compares: 7 } }
-  expect machine.run(encode([:read_all])).selected == [0x31]
-}
-
-test "a saved sort that ends with a plain resume still takes every group" {
-  var machine = machine_with([0x31, 0x40, 0x11, 0x20])
-  splits =
-    [0x80, 0x40, 0x20, 0x10].map(bit => Instruction.split(Pattern { bits: 0, mask: u64(bit) }))
-  expect machine.run(encode(split_by_parity + splits + [:read_all, :resume]))
-    == Outcome { selected: [0x11, 0x31, 0x20, 0x40], passes: Passes { compares: 13 } }
-}
-
-test "a sort needs room for just its responders" {
-  var machine = machine_with([0x31, 0x40, 0x11, 0x20])
-  program = encode([:search(anything)] + sort(high_digit))
-  expect machine.run(program, max_held: 4)
-    == Outcome { selected: [0x11, 0x20, 0x31, 0x40], passes: Passes { compares: 8 } }
-  expect machine.run(program, max_held: 3) fails OutOfRoom { .. }
 }

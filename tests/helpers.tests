@@ -7,6 +7,10 @@ import ../patterns { Field, Pattern }
 pub const odd = Pattern { bits: 1, mask: 1 }
 pub const even = Pattern { bits: 0, mask: 1 }
 pub const whole_word = Field { start: 0, width: 64 }
+pub const high_digit = Field { start: 4, width: 4 }
+
+// They're out of order by their high digits, and two of them are odd.
+pub const four_words: List<u64> = [0x31, 0x40, 0x11, 0x20]
 
 pub fn machine_with(records: [u64]) -> Machine {
   var machine = Machine.new()
