@@ -173,6 +173,17 @@ test "invalid bytes are refused before either limit is looked at" {
   expect machine.run(bytes, each(0, 99), max_held: 0) fails InvalidProgram { offset: 18, .. }
 }
 
+test "a stray jump is reported only if every instruction can be read" {
+  (last_byte, message) = each(
+    (0x20, "the instruction at byte 0 jumps outside the program"),
+    (0xff, "the instruction at byte 5 has an unknown opcode"),
+    (0x01, "the instruction at byte 5 is cut short"),
+  )
+  var machine = Machine.new()
+  expect machine.run([0x30, 5, 0, 0, 0, u8(last_byte)]) fails InvalidProgram(found)
+    and "{found}" == message
+}
+
 expect "{InvalidProgram { offset: 3, problem: :truncated }}"
   == "the instruction at byte 3 is cut short"
 
@@ -205,6 +216,12 @@ test "a loop that jumps back to its search starts over each time" {
     so_far: Outcome { selected: [7, 7, 7], .. },
     ..,
   }
+}
+
+test "a run that's out of steps names its limit" {
+  var machine = Machine.new()
+  expect machine.run(encode([:jump(0)]), max_steps: 3) fails OutOfSteps(stop)
+    and "{stop}" == "the program didn't end within max_steps, which is 3"
 }
 
 // ## The limit on held records
@@ -274,6 +291,33 @@ test "a kept set counts at its first size until it's dropped" {
     encode(start + [:erase, :drop_tags, :search(anything), :read_all, :read_all]),
     max_held: 4,
   ).selected == [0x40, 0x20, 0x40, 0x20]
+}
+
+const sets_around_a_group: List<Instruction> = [
+  :search(anything),
+  :keep_tags,
+  :split(odd),
+  :keep_tags,
+  :resume,
+  :count,
+  :drop_tags,
+  :recall_tags,
+  :count,
+]
+
+test "groups, kept sets and counts share the room" {
+  var machine = machine_with([3, 1, 2])
+  max_held: Size? = each(none, 7)
+  expect machine.run(encode(sets_around_a_group), max_held: max_held)
+    == Outcome { passes: Passes { compares: 2 }, counts: [1, 2] }
+  expect machine.run(encode([:read_all])).selected == [3, 1]
+}
+
+test "with room for one record fewer, that run stops at its first count" {
+  var machine = machine_with([3, 1, 2])
+  expect machine.run(encode(sets_around_a_group), max_held: 6) fails OutOfRoom(stop)
+    and stop == OutOfRoom { max_held: 6, so_far: Outcome { passes: Passes { compares: 2 } } }
+  expect machine.run(encode([:read_all])).selected == [2]
 }
 
 test "max_held stops a loop that keeps empty sets" {

@@ -189,6 +189,16 @@ test "a layout that would give wrong sums is refused" {
   expect add_in_responders(Field { start: 9, width: 5 }, high, 8) fails :addend_too_wide
 }
 
+test "an addend that's too wide is reported before an overlap" {
+  (width, message) = each(
+    (5, "the addend is wider than the total"),
+    (4, "the addend, the total, the carry and the condition can't share a bit"),
+  )
+  (addend, total) = (Field { start: 0, width }, Field { start: 3, width: 4 })
+  expect add(addend, total, 8) fails refusal and "{refusal}" == message
+  expect add_in_responders(addend, total, 8) fails refusal and "{refusal}" == message
+}
+
 // ## Joining routines
 
 test "routines that are joined do what they do in separate runs" (seed: u64) {

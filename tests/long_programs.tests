@@ -1,4 +1,7 @@
-import associative { InvalidProgram, Machine, OutOfRoom, Outcome, anything, decode, encode }
+import associative {
+  Condition, Field, InvalidProgram, Machine, OutOfRoom, Outcome, Passes, anything, decode, encode,
+}
+import associative/routines
 import ./helpers { even, machine_with }
 
 const keep_first: u8 = 0x20
@@ -50,4 +53,18 @@ test "a program's length takes none of its room" {
   var machine = Machine.new()
   bytes = List.filled(1_000_000, keep_first) + [count, count, count]
   expect machine.run(bytes, max_held: 3).counts == [0, 0, 0]
+}
+
+test "a condition with many parts may be too long for a small limit" {
+  id = Field { start: 0, width: 24 }
+  ids: List<Condition> = List.filled_by(60_000, n => :pattern(id.holding(u64(1000 + n))))
+  bytes = encode([:search(anything)] + routines.choose(:any(ids)) + [:read_all])
+  expect bytes.size == 1_020_021
+
+  var machine = machine_with([0, 5, 2000])
+  expect machine.run(bytes, max_held: 20_020) fails OutOfRoom(stop)
+    and stop == OutOfRoom { max_held: 20_020, so_far: Outcome {} }
+  expect machine.responder_count() == 0
+  expect machine.run(bytes, max_held: 20_021)
+    == Outcome { selected: [2000], passes: Passes { compares: 60_001 } }
 }
