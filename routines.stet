@@ -11,8 +11,8 @@ import ./meaning {
   State, is_match, matches, misses, number_in, preferred, prefix, word_in, words_in,
 }
 
-// Returns the mask for one place of a field. Past its last bit, a field is zero, and so is the
-// mask.
+// Returns the mask for one place of a field, where place 0 is the least significant. Past its last
+// bit, a field is zero, and so is the mask.
 fn bit_at(field: Field, place: Size) -> u64 {
   if place < field.width { u64(1) << (field.start + place) } else { 0 }
 }

@@ -65,10 +65,8 @@ pub fn add(addend: Field, total: Field, carry: Bit, among: Pattern = anything) -
     invariant every word: u64 { is_partway(layout, word, rewritten(word, program), place) }
 
     spec earlier = program
-    total_bit = u64(1) << (total.start + place)
-
-    // Past its last bit, the addend is zero.
-    addend_bit = if place < addend.width { u64(1) << (addend.start + place) } else { 0 }
+    total_bit = bit_at(total, place)
+    addend_bit = bit_at(addend, place)
     for done, row in changing_rows {
       invariant program.size
         == earlier.size + 2 * if place < addend.width { done } else { max(done - 2, 0) }

@@ -37,5 +37,5 @@ pub fn sort(field: Field) -> List<Instruction> {
 
 // Returns a mask for each bit of the field, most significant first.
 fn bits_from_top(field: Field) -> List<u64> {
-  List.filled_by(field.width, at => u64(1) << (field.start + field.width - 1 - at))
+  List.filled_by(field.width, depth => bit_at(field, field.width - 1 - depth))
 }
