@@ -30,7 +30,7 @@ spec fn Trace.after_job(self, job: Job) -> Trace? {
     } else {
       none
     }
-    :invert => @step(:invert_tags).step(:drop_tags)
+    :append(instructions) => @through(instructions)
   }
 }
 
@@ -53,7 +53,7 @@ spec fn work_in(jobs: [Job]) -> Int {
   jobs.sum(job => match job {
     :test(condition, _) => work_to_test(condition)
     :test_each(parts, _) => 1 + parts.sum(part => 1 + work_to_test(part))
-    :invert => 1
+    :append(_) => 1
   })
 }
 

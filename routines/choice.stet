@@ -32,7 +32,7 @@ pub fn choose(condition: Condition) -> List<Instruction> {
         jobs.push(:test_each(parts[1..], wanted))
         jobs.push(:test(first, wanted))
       }
-      :invert => program.extend([:invert_tags, :drop_tags])
+      :append(instructions) => program.extend(instructions)
     }
   }
 
@@ -45,7 +45,7 @@ type Job =
   // instruction and no room.
   | test(read Condition, Bool)
   | test_each([Condition], Bool)  // The same for those for which every part has it.
-  | invert                        // Tags the other words of the top kept set, and drops it.
+  | append([Instruction])
 
 // Appends a test's first instructions, and leaves jobs for the conditions inside it.
 fn begin_test(
@@ -68,20 +68,26 @@ fn begin_test(
     :number(field, comparison, number) => {
       program.extend(against_number(field, verdicts(comparison, wanted), number))
     }
-    :range(field, low, high) => program.extend(in_range(field, low, high, wanted))
+    :range(field, low, high) => {
+      if not wanted { invert_next_test(edit program, edit jobs) }
+      program.extend(in_range(field, low, high))
+    }
     :fields(left, comparison, right) => {
       program.extend(against_field(left, verdicts(comparison, wanted), right))
     }
     :all(parts) | :any(parts) => {
       // Any of them is true just where not all of them are false.
       is_all = condition is :all(_)
-      if is_all != wanted {
-        program.push(:keep_tags)
-        jobs.push(:invert)
-      }
-
+      if is_all != wanted { invert_next_test(edit program, edit jobs) }
       jobs.push(:test_each(parts, is_all))
     }
     :not(inner) => jobs.push(:test(inner, not wanted))
   }
+}
+
+// Has the next test leave tagged the responders that fail it, and not those that pass. That test is
+// whatever is appended before the job that's pushed here comes up.
+fn invert_next_test(edit program: List<Instruction>, edit jobs: List<Job>) {
+  program.push(:keep_tags)
+  jobs.push(:append([:invert_tags, :drop_tags]))
 }

@@ -62,23 +62,22 @@ fn against_number(field: Field, verdicts: Verdicts, number: u64) -> List<Instruc
   program + [:drop_tags]
 }
 
-fn in_range(field: Field, low: u64, high: u64, wanted: Bool) -> List<Instruction> {
+fn in_range(field: Field, low: u64, high: u64) -> List<Instruction> {
   claim never panics
   claim every start: Trace {
-    if start.room >= 2 {
+    if start.room >= 1 {
       start.through(result) == start.tested(
-        (low <= field.get(start.word) <= high) == wanted,
+        low <= field.get(start.word) <= high,
         meaning.compares_with_number(field, low) + meaning.compares_with_number(field, high),
       )
     }
   }
 
-  inside = against_number(field, verdicts(:at_least, true), low)
+  against_number(field, verdicts(:at_least, true), low)
     + against_number(field, verdicts(:at_most, true), high)
-  if wanted { inside } else { [:keep_tags] + inside + [:invert_tags, :drop_tags] }
 }
 
-// The same for two fields, which can differ at a place in either of two ways.
+// Like against_number, but for two fields, which can differ at a place in either of two ways.
 fn against_field(left: Field, verdicts: Verdicts, right: Field) -> List<Instruction> {
   claim never panics
   claim every start: Trace {
