@@ -4,6 +4,8 @@
 
 pub module
 
+part running
+
 import ./conditions
 import ./core/memory { Kept, Memory, SetAside }
 import ./instructions
@@ -20,9 +22,6 @@ pub type Problem = instructions.Problem
 
 // Ignores every bit, so it matches every stored word.
 pub const anything: Pattern = patterns.anything
-
-// A program may have this many bytes more than max_held.
-const program_allowance = 1_000_000
 
 // A pass counts once, however many bits are in its mask and however many words respond.
 pub data Passes { compares: Int = 0, writes: Int = 0 }
@@ -204,168 +203,13 @@ pub fn Machine.run(
     }
   }
 
-  // Decoding takes memory for every byte, so the length is checked first.
-  if max_held is some(limit) and program.size > limit + program_allowance {
-    fail OutOfRoom { max_held: limit, so_far: Outcome {} }
-  }
-
+  check_length(program, max_held)
   code = instructions.decode(program)
-  backup: Memory? = if all_or_nothing { copy @memory } else { none }
-  var outcome = Outcome {}, aside = SetAside.new(), kept = Kept.new(), at = 0, steps = 0
-  var held = 0  // Keeping track takes time, so it's only done if there's a limit.
-  while at < code.size {
-    invariant @state(outcome, aside, kept, at) == start.after(code, steps)
-    invariant aside.fits(@memory) and kept.fits(@memory)
-    invariant stays_inside(@state(outcome, aside, kept, at), code)
-    invariant 0 <= steps <= (max_steps else steps)
-    invariant 0 <= outcome.passes.compares <= steps and 0 <= outcome.passes.writes <= steps
-    invariant start.has_room(code, steps, max_held)
-    invariant if max_held is some(limit) {
-      held == start.after(code, steps).held() and 0 <= held <= limit
-    }
+  if not all_or_nothing { return @run_code(code, max_steps, max_held) }
 
-    // So the lists that last from one step to the next can't keep growing.
-    invariant if max_held is some(limit) {
-      outcome.selected.size + outcome.counts.size + aside.entry_count() + kept.entry_count()
-        <= limit
-    }
-
-    decreases (max_steps else Int.max_value()) - steps
-
-    if max_steps is some(limit) and steps == limit {
-      @restore(backup)
-      fail OutOfSteps { max_steps: limit, so_far: outcome }
-    }
-
-    if max_held is some(limit) {
-      change = @change_in_held(code[at], at, aside, kept)
-      if change > limit - held {
-        @restore(backup)
-        fail OutOfRoom { max_held: limit, so_far: outcome }
-      }
-
-      held += change
-    }
-
-    steps = steps.checked_add(1) else step_count_is_full()
-    at = @execute(code[at], at, edit outcome, edit aside, edit kept)
-  }
-
-  outcome
-}
-
-fn Machine.restore(edit self, take backup: Memory?) {
-  if take backup is some(memory) { @memory = memory }
-}
-
-// Only a run without max_steps can get here, after 2^63 instructions, which would take centuries.
-fn step_count_is_full() -> never { panic("the run has more steps than an Int can count") }
-
-spec fn Machine.state(self, outcome: Outcome, aside: SetAside, kept: Kept, at: Int) -> State {
-  State {
-    ..@plain(),
-    stack: aside.stack(),
-    kept: kept.sets(),
-    next: at,
-    selected: outcome.selected,
-    counts: outcome.counts,
-    compares: outcome.passes.compares,
-    writes: outcome.passes.writes,
-  }
-}
-
-spec fn stays_inside(state: State, code: [Instruction]) -> Bool {
-  0 <= state.next <= code.size and every group in state.stack { 0 <= group.label <= code.size }
-}
-
-// Returns the position of the instruction to run next.
-fn Machine.execute(
-  edit self,
-  instruction: Instruction,
-  at: Int,
-  edit outcome: Outcome,
-  edit aside: SetAside,
-  edit kept: Kept,
-) -> Int {
-  proved require aside.fits(@memory) and kept.fits(@memory)
-  proved require 0 <= at < 1 << 56
-  proved require outcome.passes.compares < Int.max_value()
-    and outcome.passes.writes < Int.max_value()
-  claim never panics
-  claim terminates
-  claim aside.fits(@memory) and kept.fits(@memory)
-  claim @state(outcome, aside, kept, result)
-    == (old self).state(old outcome, old aside, old kept, at).step(instruction)
-
-  outcome.passes.count(instruction)
-  match instruction {
-    :search(pattern) => @memory.search(pattern)
-    :narrow(pattern) => @memory.narrow(pattern)
-    :prefer(pattern) => @memory.prefer(pattern)
-    :split(pattern) => @memory.split(pattern, edit aside, label: at + 1)
-    :exclude(pattern) => @memory.exclude(pattern)
-    :write(pattern) => @memory.write(pattern)
-    :erase => @memory.erase()
-    :keep_first => @memory.keep_first()
-    :read_next => if @memory.read_next() is some(word) { outcome.selected.push(word) }
-    :read_all => @memory.read_all(edit outcome.selected)
-    :count => outcome.counts.push(@memory.responder_count())
-    :jump(distance) => return at + distance
-    :jump_if_any(distance) => if @memory.has_responders() { return at + distance }
-    :jump_if_none(distance) => if not @memory.has_responders() { return at + distance }
-    :resume => if @memory.resume(edit aside) is some(after_split) { return after_split }
-    :resume_within(count) => {
-      if is_split_within(aside, count, at) and @memory.resume(edit aside) is some(after_split) {
-        return after_split
-      }
-    }
-    :keep_tags => @memory.keep_tags(edit kept)
-    :recall_tags => @memory.recall_tags(kept)
-    :invert_tags => @memory.invert_tags(kept)
-    :drop_tags => kept.drop_last()
-  }
-
-  at + 1
-}
-
-// Returns how many more records the run would hold after the instruction, without carrying it out.
-fn Machine.change_in_held(
-  self,
-  instruction: Instruction,
-  at: Size,
-  aside: SetAside,
-  kept: Kept,
-) -> Int {
-  spec before = @state(Outcome {}, aside, kept, at)
-  claim never panics
-  claim terminates
-  claim result == before.step(instruction).held() - before.held()
-
-  match instruction {
-    :split(pattern) => @memory.split_size(pattern)
-    :read_next => Int(@memory.has_responders())
-    :read_all => @memory.responder_count()
-    :count => 1
-    :resume => -aside.last_size()
-    :resume_within(count) => if is_split_within(aside, count, at) { -aside.last_size() } else { 0 }
-    :keep_tags => max(@memory.responder_count(), 1)
-    :drop_tags => if kept.last_size() is some(size) { -max(size, 1) } else { 0 }
-    :search(_) | :narrow(_) | :prefer(_) | :exclude(_) | :write(_) | :erase | :keep_first => 0
-    :jump(_) | :jump_if_any(_) | :jump_if_none(_) | :recall_tags | :invert_tags => 0
-  }
-}
-
-// True if the last group was set aside by one of the `count` instructions before this position.
-fn is_split_within(aside: SetAside, count: u32, at: Size) -> Bool {
-  aside.last_label() is some(after_split) and at - count < after_split <= at
-}
-
-fn Passes.count(edit self, instruction: Instruction) {
-  match instruction {
-    :search(_) | :narrow(_) | :prefer(_) | :split(_) | :exclude(_) => @compares += 1
-    :write(_) | :erase => @writes += 1
-    :keep_first | :read_next | :read_all | :count => {}
-    :jump(_) | :jump_if_any(_) | :jump_if_none(_) | :resume | :resume_within(_) => {}
-    :keep_tags | :recall_tags | :invert_tags | :drop_tags => {}
+  backup = copy @memory
+  @run_code(code, max_steps, max_held) catch stop {
+    @memory = backup
+    fail stop
   }
 }
