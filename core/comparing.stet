@@ -30,8 +30,7 @@ pub simd fn Memory.narrow(edit self, pattern: Pattern) {
   claim @tagged() == matches(@contents(), old @tagged(), pattern)
 
   proof columns_decide(@columns, @occupied, @responders, pattern)
-  var unused = List<Tags>()
-  if not keep_matches(edit @responders, @columns, pattern, edit unused) { @responders.clear() }
+  if not filter_tags(edit @responders, @columns, pattern, wants_match: true) { @responders.clear() }
 }
 
 // Untags the responders that match.
@@ -42,10 +41,9 @@ pub simd fn Memory.exclude(edit self, pattern: Pattern) {
   claim @tagged() == misses(@contents(), old @tagged(), pattern)
 
   proof columns_decide(@columns, @occupied, @responders, pattern)
-  var others = List<Tags>()
-  others.reserve(@responders.size)
-  _ = keep_matches(edit @responders, @columns, pattern, edit others, saves_others: true)
-  @responders = others
+  if not filter_tags(edit @responders, @columns, pattern, wants_match: false) {
+    @responders.clear()
+  }
 }
 
 // Untags the responders that don't match, unless that's all of them.
@@ -56,65 +54,49 @@ pub simd fn Memory.prefer(edit self, pattern: Pattern) {
   claim @tagged() == preferred(@contents(), old @tagged(), pattern)
 
   proof columns_decide(@columns, @occupied, @responders, pattern)
-  var unused = List<Tags>()
-  _ = keep_matches(edit @responders, @columns, pattern, edit unused)
+  _ = filter_tags(edit @responders, @columns, pattern, wants_match: true)
 }
 
-// Untags the responders that don't match, and returns true. If none match, it leaves them all and
-// returns false. With saves_others, it appends those that don't match to `others` either way.
-inline fn keep_matches(
+// Leaves tagged just the responders that match, or just those that don't, and returns true. If that
+// would be none, it leaves them all and returns false.
+inline fn filter_tags(
   edit responders: List<Tags>,
   columns: Columns,
   pattern: Pattern,
-  edit others: List<Tags>,
-  saves_others: Bool = false,
+  wants_match: Bool,
 ) -> Bool {
-  spec matched = agreeing(columns, slots_of(old responders), pattern, true)
+  spec wanted = agreeing(columns, slots_of(old responders), pattern, wants_match)
   proved require is_descending(responders)
   proved require every tags in responders { has_block(columns, tags.block) }
   claim never panics
   claim terminates
-  claim result == not matched.is_empty()
-  claim slots_of(responders) == if result { matched } else { slots_of(old responders) }
-  claim if saves_others {
-    slots_of(others[old others.size..])
-      == agreeing(columns, slots_of(old responders), pattern, false)
-  }
-
+  claim result == not wanted.is_empty()
+  claim slots_of(responders) == if result { wanted } else { slots_of(old responders) }
   claim is_part_of(responders, old responders)
-  claim others.size >= old others.size and others[..old others.size] == old others
-  claim is_part_of(others[old others.size..], old responders)
 
-  var kept: Size = 0
+  var filled: Size = 0
   for at in 0..responders.size {
-    invariant kept <= at and responders.size == old responders.size
-    invariant every i in kept..responders.size { responders[i] == (old responders)[i] }
-    invariant is_part_of(responders[..kept], (old responders)[..at])
+    invariant filled <= at and responders.size == old responders.size
+    invariant every i in filled..responders.size { responders[i] == (old responders)[i] }
+    invariant is_part_of(responders[..filled], (old responders)[..at])
 
-    // What has been saved also comes from the blocks that are done.
-    invariant is_part_of(others[old others.size..], (old responders)[..at])
-
-    // The matches so far overwrite the start of the list, so with none it's as it was.
-    invariant slots_of(responders[..kept])
-      == agreeing(columns, slots_of((old responders)[..at]), pattern, true)
-    invariant if saves_others {
-      slots_of(others[old others.size..])
-        == agreeing(columns, slots_of((old responders)[..at]), pattern, false)
-    }
+    // The tags that stay overwrite the start of the list, so with none it's as it was.
+    invariant slots_of(responders[..filled])
+      == agreeing(columns, slots_of((old responders)[..at]), pattern, wants_match)
 
     block = responders[at].block
-    slots = matching(columns, block, responders[at].slots, pattern)
-    rest = blocks.without(responders[at].slots, slots)
-    proof block_is_divided(columns, (old responders)[..at + 1], slots, rest, pattern)
-    if saves_others and not blocks.is_empty(rest) { others.push(Tags { block, slots: rest }) }
+    matched = matching(columns, block, responders[at].slots, pattern)
+    rest = blocks.without(responders[at].slots, matched)
+    proof block_is_divided(columns, (old responders)[..at + 1], matched, rest, pattern)
+    slots = if wants_match { matched } else { rest }
     if not blocks.is_empty(slots) {
-      responders[kept] = Tags { block, slots }
-      kept += 1
+      responders[filled] = Tags { block, slots }
+      filled += 1
     }
   }
 
-  if kept > 0 { responders.truncate(kept) }
-  kept > 0
+  if filled > 0 { responders.truncate(filled) }
+  filled > 0
 }
 
 // Returns those of a block's slots whose words match.

@@ -72,11 +72,63 @@ pub simd fn Memory.split(edit self, pattern: Pattern, edit aside: SetAside, labe
   if @responders.size == 1 and blocks.count(@responders[0].slots) == 1 { return }
 
   start = aside.tags.size
-  if not keep_matches(edit @responders, @columns, pattern, edit aside.tags, saves_others: true) {
+  if not divide_tags(edit @responders, @columns, pattern, edit aside.tags) {
     aside.tags.truncate(start)
   } else if aside.tags.size > start {
     aside.groups.push(Group { start, label })
   }
+}
+
+// Untags the responders that don't match, and returns true. If none match, it leaves them all and
+// returns false. Either way it appends those that don't match to `others`, in the same pass, so
+// that a split reads its columns only once.
+inline fn divide_tags(
+  edit responders: List<Tags>,
+  columns: Columns,
+  pattern: Pattern,
+  edit others: List<Tags>,
+) -> Bool {
+  spec matched = agreeing(columns, slots_of(old responders), pattern, true)
+  proved require is_descending(responders)
+  proved require every tags in responders { has_block(columns, tags.block) }
+  claim never panics
+  claim terminates
+  claim result == not matched.is_empty()
+  claim slots_of(responders) == if result { matched } else { slots_of(old responders) }
+  claim slots_of(others[old others.size..])
+    == agreeing(columns, slots_of(old responders), pattern, false)
+  claim is_part_of(responders, old responders)
+  claim others.size >= old others.size and others[..old others.size] == old others
+  claim is_part_of(others[old others.size..], old responders)
+
+  var filled: Size = 0
+  for at in 0..responders.size {
+    invariant filled <= at and responders.size == old responders.size
+    invariant every i in filled..responders.size { responders[i] == (old responders)[i] }
+    invariant is_part_of(responders[..filled], (old responders)[..at])
+
+    // What has been saved also comes from the blocks that are done.
+    invariant is_part_of(others[old others.size..], (old responders)[..at])
+
+    // The matches so far overwrite the start of the list, so with none it's as it was.
+    invariant slots_of(responders[..filled])
+      == agreeing(columns, slots_of((old responders)[..at]), pattern, true)
+    invariant slots_of(others[old others.size..])
+      == agreeing(columns, slots_of((old responders)[..at]), pattern, false)
+
+    block = responders[at].block
+    slots = matching(columns, block, responders[at].slots, pattern)
+    rest = blocks.without(responders[at].slots, slots)
+    proof block_is_divided(columns, (old responders)[..at + 1], slots, rest, pattern)
+    if not blocks.is_empty(rest) { others.push(Tags { block, slots: rest }) }
+    if not blocks.is_empty(slots) {
+      responders[filled] = Tags { block, slots }
+      filled += 1
+    }
+  }
+
+  if filled > 0 { responders.truncate(filled) }
+  filled > 0
 }
 
 // Returns how many words a split would set aside.
