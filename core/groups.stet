@@ -178,19 +178,7 @@ pub simd fn Memory.resume(edit self, edit aside: SetAside) -> Int? {
   }
 
   group = try aside.groups.pop()
-  @responders.clear()
-  spec members = aside.tags[group.start..]
-  for at, tags in aside.tags[group.start..] {
-    invariant is_part_of(@responders, members[..at])
-    invariant slots_of(@responders)
-      == stored(contents_of(@columns, @occupied), slots_of(members[..at]))
-
-    // A later search may have tagged some of them again, and had them erased.
-    slots = blocks.intersection(tags.slots, @occupied[tags.block])
-    proof block_is_resumed(@columns, @occupied, members[..at + 1], slots)
-    if not blocks.is_empty(slots) { @responders.push(Tags { block: tags.block, slots }) }
-  }
-
+  @tag_again(aside.tags[group.start..])
   aside.tags.truncate(group.start)
   group.label
 }

@@ -49,7 +49,7 @@ pub fn Memory.keep_tags(self, edit kept: Kept) {
 }
 
 // Makes the words of the last set the responders, if there is one.
-pub fn Memory.recall_tags(edit self, kept: Kept) {
+pub simd fn Memory.recall_tags(edit self, kept: Kept) {
   proved require kept.fits(self)
   claim never panics
   claim terminates
@@ -57,9 +57,7 @@ pub fn Memory.recall_tags(edit self, kept: Kept) {
   claim @tagged()
     == if kept.sets().last() is some(top) { stored(@contents(), top) } else { old @tagged() }
 
-  if kept.lists.is_empty() { return }
-  @responders.clear()
-  @invert_tags(kept)
+  if kept.lists.last() is some(members) { @tag_again(members) }
 }
 
 // Makes those words of the last set that aren't tagged the responders, if there is one.

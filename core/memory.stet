@@ -111,3 +111,24 @@ pub fn Memory.keep_first(edit self) {
   @responders.clear()
   @responders.push(Tags { block: first.block, slots: blocks.first_only(first.slots) })
 }
+
+// Makes the words of a group or a kept set the responders.
+inline fn Memory.tag_again(edit self, members: [Tags]) {
+  proved require is_descending(members)
+  proved require every tags in members { tags.block < @occupied.size }
+  claim never panics
+  claim terminates
+  claim @contents() == old @contents() and @tagged() == stored(@contents(), slots_of(members))
+
+  @responders.clear()
+  for at, tags in members {
+    invariant is_part_of(@responders, members[..at])
+    invariant slots_of(@responders)
+      == stored(contents_of(@columns, @occupied), slots_of(members[..at]))
+
+    // Some may have been erased since they were set aside or kept.
+    slots = blocks.intersection(tags.slots, @occupied[tags.block])
+    proof block_is_resumed(@columns, @occupied, members[..at + 1], slots)
+    if not blocks.is_empty(slots) { @responders.push(Tags { block: tags.block, slots }) }
+  }
+}
