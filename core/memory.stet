@@ -120,15 +120,18 @@ inline fn Memory.tag_again(edit self, members: [Tags]) {
   claim terminates
   claim @contents() == old @contents() and @tagged() == stored(@contents(), slots_of(members))
 
-  @responders.clear()
+  // The list is taken out while it's filled, since pushing to a local is faster than to a field.
+  var tagged = replace(edit @responders, [])
+  tagged.clear()
   for at, tags in members {
-    invariant is_part_of(@responders, members[..at])
-    invariant slots_of(@responders)
-      == stored(contents_of(@columns, @occupied), slots_of(members[..at]))
+    invariant is_part_of(tagged, members[..at])
+    invariant slots_of(tagged) == stored(contents_of(@columns, @occupied), slots_of(members[..at]))
 
     // Some may have been erased since they were set aside or kept.
     slots = blocks.intersection(tags.slots, @occupied[tags.block])
     proof block_is_resumed(@columns, @occupied, members[..at + 1], slots)
-    if not blocks.is_empty(slots) { @responders.push(Tags { block: tags.block, slots }) }
+    if not blocks.is_empty(slots) { tagged.push(Tags { block: tags.block, slots }) }
   }
+
+  @responders = tagged
 }
