@@ -26,6 +26,7 @@ fn check_length(program: [u8], max_held: Size?) fails OutOfRoom {
 fn Machine.run_code(edit self, code: [Instruction], max_steps: Size?, max_held: Size?) -> Outcome
     fails OutOfSteps | OutOfRoom {
   spec start = (old self).plain()
+  proved require instructions.jumps_stay_inside(code)
 
   var run = Run { aside: SetAside.new(), kept: Kept.new() }
   while run.next < code.size {

@@ -63,7 +63,8 @@ spec fn work_to_test(condition: Condition) -> Int {
   match condition {
     :all(parts) | :any(parts) => 3 + parts.sum(part => 1 + work_to_test(part))
     :not(inner) => 1 + work_to_test(inner)
-    :pattern(_) | :number(_, _, _) | :range(_, _, _) | :fields(_, _, _) => 1
+    :range(_, _, _) => 2
+    :pattern(_) | :number(_, _, _) | :fields(_, _, _) => 1
   }
 }
 

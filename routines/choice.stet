@@ -88,6 +88,11 @@ fn begin_test(
 // Has the next test leave tagged the responders that fail it, and not those that pass. That test is
 // whatever is appended before the job that's pushed here comes up.
 fn invert_next_test(edit program: List<Instruction>, edit jobs: List<Job>) {
+  claim program == old program + [:keep_tags] and work_in(jobs) == work_in(old jobs) + 1
+  claim every start: Trace {
+    start.after_jobs(jobs) == start.step(:invert_tags).step(:drop_tags).after_jobs(old jobs)
+  }
+
   program.push(:keep_tags)
   jobs.push(:append([:invert_tags, :drop_tags]))
 }
