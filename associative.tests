@@ -68,10 +68,10 @@ test "a split sets nothing aside if all of the responders match, or none do" {
 
 test "resume_within takes a group only if its split is near enough, and else leaves it waiting" {
   var machine = machine_with([1, 2])
-  count = u32(each(0, 1, 2, 3, 0xffff_ffff))
-  program: List<Instruction> = [:search(anything), :split(odd), :read_all, :resume_within(count)]
+  reach = u32(each(0, 1, 2, 3, 0xffff_ffff))
+  program: List<Instruction> = [:search(anything), :split(odd), :read_all, :resume_within(reach)]
   outcome = machine.run(encode(program + [:read_all, :resume]))
-  expected: List<u64> = if count >= 2 { [1, 2, 2] } else { [1, 1, 2, 2] }
+  expected: List<u64> = if reach >= 2 { [1, 2, 2] } else { [1, 1, 2, 2] }
   expect outcome == Outcome { selected: expected, passes: Passes { compares: 2 } }
 }
 
@@ -167,7 +167,7 @@ test "no part of an invalid program runs" {
   expect machine.records() == [1, 2] and machine.responder_count() == 0
 }
 
-test "invalid bytes are refused before either limit is looked at" {
+test "invalid bytes that aren't too long are refused as invalid, however low the limits are" {
   var machine = machine_with(four_words)
   bytes = encode([:search(anything), :read_all]) + [0xff]
   expect machine.run(bytes, each(0, 99), max_held: 0) fails InvalidProgram { offset: 18, .. }

@@ -3,7 +3,7 @@
 //
 //   pattern   8 bytes of bits, and then 8 bytes of mask
 //   distance  4 bytes, signed. It counts instructions, from the jump itself
-//   count     4 bytes, unsigned
+//   reach     4 bytes, unsigned. It counts the instructions just before a resume_within
 //
 // Jumps are relative, so two programs can be joined by joining their bytes.
 
@@ -78,7 +78,7 @@ fn bytes_of(instruction: Instruction) -> List<u8> {
     :jump_if_any(distance) => with_number(0x31, u32.wrap(distance))
     :jump_if_none(distance) => with_number(0x32, u32.wrap(distance))
     :resume => [0x33]
-    :resume_within(count) => with_number(0x34, count)
+    :resume_within(reach) => with_number(0x34, reach)
     :keep_tags => [0x40]
     :recall_tags => [0x41]
     :invert_tags => [0x42]

@@ -177,8 +177,8 @@ pub spec fn State.step(self, instruction: Instruction) -> State {
     }
     :resume => if @stack.last() is some(top) { @resumed(top) } else { moved }
     // A group's split is just before its label.
-    :resume_within(count) => if @stack.last() is some(top)
-        and @next - count <= top.label - 1 < @next {
+    :resume_within(reach) => if @stack.last() is some(top)
+        and @next - reach <= top.label - 1 < @next {
       @resumed(top)
     } else {
       moved

@@ -94,7 +94,7 @@ pub fn run_read_only(edit machine: Machine, bytes: [u8], max_steps: Size?) -> Ou
     prove every steps: Int {
       machine.plain().after(code, steps).words == machine.contents()
     } by {
-      words_are_kept(machine.plain(), code, steps)
+      words_are_unchanged(machine.plain(), code, steps)
     }
   }
 
@@ -153,7 +153,7 @@ pub fn run_without_counting(
 
   proof if associative.decode(bytes) returns code and not code.has(:count) {
     prove every steps: Int { machine.plain().after(code, steps).counts == [] } by {
-      counts_are_kept(machine.plain(), code, steps)
+      counts_are_unchanged(machine.plain(), code, steps)
     }
   }
 
@@ -169,7 +169,7 @@ pub proof fn program_reads_back(program: [Instruction]) {
 }
 
 // With a limit on its steps, no bytes can make a run panic or keep it going.
-pub fn run_untrusted(edit machine: Machine, bytes: [u8], max_steps: Size) -> Outcome {
+pub fn run_with_max_steps(edit machine: Machine, bytes: [u8], max_steps: Size) -> Outcome {
   claim never panics
   claim terminates
 
@@ -533,18 +533,18 @@ proof fn responders_are_stepped(start: meaning.State, rounds: Int) {
   }
 }
 
-proof fn words_are_kept(start: meaning.State, program: [Instruction], steps: Int) {
+proof fn words_are_unchanged(start: meaning.State, program: [Instruction], steps: Int) {
   require is_read_only(program)
   claim start.after(program, steps).words == start.words
 
-  if steps > 0 { words_are_kept(start, program, steps - 1) }
+  if steps > 0 { words_are_unchanged(start, program, steps - 1) }
 }
 
-proof fn counts_are_kept(start: meaning.State, program: [Instruction], steps: Int) {
+proof fn counts_are_unchanged(start: meaning.State, program: [Instruction], steps: Int) {
   require not program.has(:count)
   claim start.after(program, steps).counts == start.counts
 
-  if steps > 0 { counts_are_kept(start, program, steps - 1) }
+  if steps > 0 { counts_are_unchanged(start, program, steps - 1) }
 }
 
 proof fn first_load_is_in_order(words: [u64?], records: [u64]) {

@@ -78,7 +78,7 @@ fn Run.execute(edit self, edit memory: Memory, instruction: Instruction) {
 
   at = @next
   @next += 1
-  @outcome.passes.count(instruction)
+  @outcome.passes.tally(instruction)
   match instruction {
     :search(pattern) => memory.search(pattern)
     :narrow(pattern) => memory.narrow(pattern)
@@ -95,7 +95,7 @@ fn Run.execute(edit self, edit memory: Memory, instruction: Instruction) {
     :jump_if_any(distance) => if memory.has_responders() { @next = at + distance }
     :jump_if_none(distance) => if not memory.has_responders() { @next = at + distance }
     :resume => @resume(edit memory)
-    :resume_within(count) => if is_split_within(@aside, count, at) { @resume(edit memory) }
+    :resume_within(reach) => if is_split_within(@aside, reach, at) { @resume(edit memory) }
     :keep_tags => memory.keep_tags(edit @kept)
     :recall_tags => memory.recall_tags(@kept)
     :invert_tags => memory.invert_tags(@kept)
@@ -124,11 +124,8 @@ fn Run.change_in_held(self, memory: Memory, instruction: Instruction) -> Int {
     :read_all => memory.responder_count()
     :count => 1
     :resume => -@aside.last_size()
-    :resume_within(count) => if is_split_within(@aside, count, @next) {
-      -@aside.last_size()
-    } else {
-      0
-    }
+    :resume_within(reach) if is_split_within(@aside, reach, @next) => -@aside.last_size()
+    :resume_within(_) => 0
     :keep_tags => max(memory.responder_count(), 1)
     :drop_tags => if @kept.last_size() is some(size) { -max(size, 1) } else { 0 }
     :search(_) | :narrow(_) | :prefer(_) | :exclude(_) | :write(_) | :erase | :keep_first => 0
@@ -136,12 +133,13 @@ fn Run.change_in_held(self, memory: Memory, instruction: Instruction) -> Int {
   }
 }
 
-// True if the last group was set aside by one of the `count` instructions before this position.
-fn is_split_within(aside: SetAside, count: u32, at: Size) -> Bool {
-  aside.last_label() is some(after_split) and at - count < after_split <= at
+// True if the last group was set aside by one of the `reach` instructions before this position.
+fn is_split_within(aside: SetAside, reach: u32, at: Size) -> Bool {
+  aside.last_label() is some(after_split) and at - reach < after_split <= at
 }
 
-fn Passes.count(edit self, instruction: Instruction) {
+// Adds the pass that the instruction takes, if it takes one.
+fn Passes.tally(edit self, instruction: Instruction) {
   match instruction {
     :search(_) | :narrow(_) | :prefer(_) | :split(_) | :exclude(_) => @compares += 1
     :write(_) | :erase => @writes += 1

@@ -142,10 +142,10 @@ pub simd fn Memory.split_size(self, pattern: Pattern) -> Int {
   total = count_tagged(@responders)
   if total == 1 { return 0 }
 
-  var kept = 0
+  var staying = 0
   for at, tags in @responders {
-    invariant kept == agreeing(@columns, slots_of(@responders[..at]), pattern, true).size
-    invariant 0 <= kept <= at * block_slots
+    invariant staying == agreeing(@columns, slots_of(@responders[..at]), pattern, true).size
+    invariant 0 <= staying <= at * block_slots
 
     slots = matching(@columns, tags.block, tags.slots, pattern)
     proof block_is_divided(
@@ -155,11 +155,11 @@ pub simd fn Memory.split_size(self, pattern: Pattern) -> Int {
       blocks.without(tags.slots, slots),
       pattern,
     )
-    kept += blocks.count(slots)
+    staying += blocks.count(slots)
   }
 
   proof each_matches_or_misses(@contents(), @tagged(), pattern)
-  if kept == 0 { 0 } else { total - kept }
+  if staying == 0 { 0 } else { total - staying }
 }
 
 // Makes the group that was set aside last the responders, and returns its label.

@@ -79,8 +79,8 @@ internal spec fn adds_if_tagged(
   total: Field,
   carry: Int,
 ) -> Bool {
-  tagged = Trace { word, is_tagged: true, room: 1 }.through(routine)
-  untagged = Trace { word, is_tagged: false, room: 1 }.through(routine)
+  tagged = Trace { word, is_tagged: true, spare_sets: 1 }.through(routine)
+  untagged = Trace { word, is_tagged: false, spare_sets: 1 }.through(routine)
   tagged.is_tagged
     and meaning.is_added(word, tagged.word, addend, total, carry, anything)
     and not untagged.is_tagged
@@ -112,7 +112,7 @@ proof fn kept_words_follow_rules(start: Trace, rules: [Instruction]) {
 }
 
 proof fn responders_follow_rules(word: u64, is_tagged: Bool, rules: [Instruction]) {
-  spec start = Trace { word, is_tagged, room: 1 }
+  spec start = Trace { word, is_tagged, spare_sets: 1 }
   spec middle = rules.flat_map(instruction => among_kept(instruction))
 
   require are_rules(rules)

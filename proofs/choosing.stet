@@ -7,12 +7,17 @@ internal spec fn Trace.tested(self, passes_test: Bool, compares: Int) -> Trace {
 
 // The same partway through one, with the tag that it began with still kept.
 spec fn Trace.under_test(self, passes_test: Bool, compares: Int) -> Trace {
-  Trace { ..@tested(passes_test, compares), kept: @kept + [@is_tagged], room: @room - 1 }
+  Trace {
+    ..@tested(passes_test, compares),
+    kept: @kept + [@is_tagged],
+    spare_sets: @spare_sets - 1,
+  }
 }
 
 // ## The jobs that are left
 
-// The word after all of the jobs, from the last to the first, or none if one of them lacks room.
+// The word after all of the jobs, from the last to the first, or none if one of them needs more
+// sets than are spare.
 spec fn Trace.after_jobs(self, jobs: [Job]) -> Trace? {
   next = jobs.last() else return self
   (try @after_job(next)).after_jobs(jobs[..jobs.size - 1])
@@ -20,12 +25,12 @@ spec fn Trace.after_jobs(self, jobs: [Job]) -> Trace? {
 
 spec fn Trace.after_job(self, job: Job) -> Trace? {
   match job {
-    :test(condition, wanted) => if @has_room_for(condition) {
+    :test(condition, wanted) => if @has_sets_for(condition) {
       @tested(meaning.meets(@word, condition) == wanted, meaning.compares_to_choose(condition))
     } else {
       none
     }
-    :test_each(parts, wanted) => if every part in parts { @has_room_for(part) } {
+    :test_each(parts, wanted) => if every part in parts { @has_sets_for(part) } {
       @tested(all_answer(@word, parts, wanted), compares_for(parts))
     } else {
       none
@@ -34,8 +39,8 @@ spec fn Trace.after_job(self, job: Job) -> Trace? {
   }
 }
 
-spec fn Trace.has_room_for(self, condition: Condition) -> Bool {
-  @room >= meaning.list_depth(condition) + 2
+spec fn Trace.has_sets_for(self, condition: Condition) -> Bool {
+  @spare_sets >= meaning.list_depth(condition) + 2
 }
 
 spec fn all_answer(word: u64, parts: [Condition], wanted: Bool) -> Bool {

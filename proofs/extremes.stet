@@ -228,22 +228,22 @@ proof fn winners_are_best(words: [u64?], slots: [Int], field: Field, wants_one: 
   }
 
   pattern = bit_pattern(field, depth, wants_one)
-  kept = preferred(words, slots, pattern)
+  staying = preferred(words, slots, pattern)
   bit_divides(words, slots, field, depth)
-  winners_are_best(words, kept, field, wants_one, depth + 1)
+  winners_are_best(words, staying, field, wants_one, depth + 1)
   if not matches(words, slots, pattern).is_empty() {
     prove every slot in slots {
       is_best(words, slots, field, wants_one, slot)
         == (is_match(word_in(words, slot), pattern)
-          and is_best(words, kept, field, wants_one, slot))
+          and is_best(words, staying, field, wants_one, slot))
     } by {
-      prove slots.has(kept[0])
+      prove slots.has(staying[0])
     }
 
     filters_combine(
       slots,
       slot => is_match(word_in(words, slot), pattern),
-      slot => is_best(words, kept, field, wants_one, slot),
+      slot => is_best(words, staying, field, wants_one, slot),
       slot => is_best(words, slots, field, wants_one, slot),
     )
   }

@@ -6,7 +6,7 @@ internal spec fn is_self_contained(routine: [Instruction]) -> Bool {
   every at, instruction in routine {
     match instruction {
       :jump(_) | :jump_if_any(_) | :jump_if_none(_) | :resume => false
-      :resume_within(count) => at == routine.size - 1 and count == at
+      :resume_within(reach) => at == routine.size - 1 and reach == at
       :split(_) => routine[routine.size - 1] is :resume_within(_)
       :keep_tags | :recall_tags | :invert_tags | :drop_tags => false
       else => true

@@ -8,7 +8,7 @@ pub fn choose(condition: Condition) -> List<Instruction> {
   claim never panics
   claim terminates
   claim every start: Trace {
-    if start.room >= meaning.list_depth(condition) + 2 {
+    if start.spare_sets >= meaning.list_depth(condition) + 2 {
       start.through(result)
         == start.tested(meaning.meets(start.word, condition), meaning.compares_to_choose(condition))
     }
@@ -42,7 +42,7 @@ pub fn choose(condition: Condition) -> List<Instruction> {
 // Something that `choose` still has to append the instructions for.
 type Job =
   // Leaves tagged the responders for which the condition has the wanted answer. So a `not` takes no
-  // instruction and no room.
+  // instruction and keeps no set.
   | test(read Condition, Bool)
   | test_each([Condition], Bool)  // The same for those for which every part has it.
   | append([Instruction])

@@ -18,7 +18,7 @@ fn verdicts(comparison: Comparison, wanted: Bool) -> Verdicts {
 fn against_number(field: Field, verdicts: Verdicts, number: u64) -> List<Instruction> {
   claim never panics
   claim every start: Trace {
-    if start.room >= 1 {
+    if start.spare_sets >= 1 {
       start.through(result) == start.tested(
         verdicts.on(field.get(start.word), number),
         meaning.compares_with_number(field, number),
@@ -36,7 +36,7 @@ fn against_number(field: Field, verdicts: Verdicts, number: u64) -> List<Instruc
   var program = keep_and_mark_all(verdicts.equal)
   for place in 0..field.width {
     invariant every start: Trace {
-      if start.room >= 1 {
+      if start.spare_sets >= 1 {
         start.through(program)
           == start.under_test(verdicts.below(field.get(start.word), number, place), place)
       }
@@ -50,7 +50,7 @@ fn against_number(field: Field, verdicts: Verdicts, number: u64) -> List<Instruc
     }
 
     prove every start: Trace {
-      if start.room >= 1 {
+      if start.spare_sets >= 1 {
         start.through(program)
           == start.under_test(verdicts.below(field.get(start.word), number, place + 1), place + 1)
       }
@@ -65,7 +65,7 @@ fn against_number(field: Field, verdicts: Verdicts, number: u64) -> List<Instruc
 fn in_range(field: Field, low: u64, high: u64) -> List<Instruction> {
   claim never panics
   claim every start: Trace {
-    if start.room >= 1 {
+    if start.spare_sets >= 1 {
       start.through(result) == start.tested(
         low <= field.get(start.word) <= high,
         meaning.compares_with_number(field, low) + meaning.compares_with_number(field, high),
@@ -81,7 +81,7 @@ fn in_range(field: Field, low: u64, high: u64) -> List<Instruction> {
 fn against_field(left: Field, verdicts: Verdicts, right: Field) -> List<Instruction> {
   claim never panics
   claim every start: Trace {
-    if start.room >= 1 {
+    if start.spare_sets >= 1 {
       start.through(result) == start.tested(
         verdicts.on(left.get(start.word), right.get(start.word)),
         meaning.compares_with_field(left, right),
@@ -99,7 +99,7 @@ fn against_field(left: Field, verdicts: Verdicts, right: Field) -> List<Instruct
   var program = keep_and_mark_all(verdicts.equal)
   for place in 0..max(left.width, right.width) {
     invariant every start: Trace {
-      if start.room >= 1 {
+      if start.spare_sets >= 1 {
         start.through(program) == start.under_test(
           verdicts.below(left.get(start.word), right.get(start.word), place),
           compares_below(left, right, place),
@@ -124,7 +124,7 @@ fn against_field(left: Field, verdicts: Verdicts, right: Field) -> List<Instruct
     }
 
     prove every start: Trace {
-      if start.room >= 1 {
+      if start.spare_sets >= 1 {
         start.through(program) == start.under_test(
           verdicts.below(left.get(start.word), right.get(start.word), place + 1),
           compares_below(left, right, place + 1),
@@ -141,7 +141,7 @@ fn against_field(left: Field, verdicts: Verdicts, right: Field) -> List<Instruct
 // Keeps the responders' tags, and then leaves all of those words tagged, or none.
 fn keep_and_mark_all(is_tagged: Bool) -> List<Instruction> {
   claim every start: Trace {
-    if start.room >= 1 { start.through(result) == start.under_test(is_tagged, 0) }
+    if start.spare_sets >= 1 { start.through(result) == start.under_test(is_tagged, 0) }
   }
 
   if is_tagged { [:keep_tags] } else { [:keep_tags, :invert_tags] }

@@ -102,8 +102,8 @@ pub fn Model.run(
         }
       }
       :resume => if groups.pop() is some(group) { next = @resume(group) }
-      :resume_within(count) => if groups.pop() is some(group) {
-        if 1 <= at - group.split_at <= count { next = @resume(group) } else { groups.push(group) }
+      :resume_within(reach) => if groups.pop() is some(group) {
+        if 1 <= at - group.split_at <= reach { next = @resume(group) } else { groups.push(group) }
       }
       :write(pattern) => {
         outcome.passes.writes += 1
