@@ -21,11 +21,8 @@ None is open.
 
 ## Other rules
 - A million words isn't a limit. It's just the size that the machine is timed at.
-- Storage order is the order of the slots, so a new record can come before an older one.
-- A pass is one compare or one write, however many bits its mask has. It counts even if the memory is empty or nothing responds.
 - A write doesn't change which words are tagged, even if they no longer match.
 - Erasing frees slots for later records, but memory never shrinks.
-- Groups that `split` set aside are dropped when the run ends. A word that's erased while it's set aside isn't tagged by `resume`.
 - `resume_within` accepts any number, even one that reaches back past the start of the program.
 - `sort` moves no word, and leaves the greatest ones tagged.
 - `add` changes the tags, so search again after it.

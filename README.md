@@ -1,8 +1,10 @@
 # associative
-A computer that finds its data by content, as a Stet package. It has no data addresses. An instruction compares a masked pattern with every stored 64-bit word and tags those that match, the *responders*, and another rewrites chosen bits in all of them together. You give it records and instruction bytes, and get back the selected records, any counts of responders, and the number of passes.
+This Stet package simulates a computer that finds its data by content, for people who study unusual ways to search. The machine has no data addresses. One instruction compares a pattern with every stored word and tags those that match, and another rewrites chosen bits in all of the tagged words together. Programs build sorting, minimum finding and addition out of such steps.
 
-## Using it
-Add it to your program with `stet add DIR lab/associative`, where DIR is this folder.
+You give the machine some records and a program. It gives back the records that the program selected, and how much work that took.
+
+## A first program
+Add the package to your program with `stet add DIR lab/associative`, where DIR is this folder. Put this in src/main.stet, and run it with `stet run src/main.stet`. It lists the prices of the items that are in stock, lowest first.
 
 ```stet
 import lab/associative { Field, Instruction, Machine, encode }
@@ -22,31 +24,34 @@ fn main() {
 }
 ```
 
-demo/main.stet scores a race by adding, erasing, stepping, finding a minimum and sorting. Build it with `stet build demo/main.stet -o tmp/demo`, and run tmp/demo.
+demo/main.stet is a longer example, which scores a race by adding, erasing, stepping, finding a minimum and sorting. In this folder, build it with `stet build demo/main.stet -o tmp/demo`, and run tmp/demo.
+
+## The basics
+- A **record** is one 64-bit **word**. A **field** is a run of a word's bits that holds an unsigned number, such as the price above.
+- Each word is stored in a **slot**, and **storage order** is the order of the slots. A new record takes the first empty slot, so after an erase it can come before an older one.
+- A **pattern** has bits and a mask. A word matches it if the two agree in every bit of the mask. The pattern `anything` has an empty mask, so it matches every stored word. An empty slot never matches.
+- A search **tags** the words that match, and the tagged words are called the **responders**. Most instructions work on the responders.
+- To **select** a word is to add a copy of it to the run's result, which is called its **outcome**.
+- A **pass** is one compare or one write, however many bits its mask has and however many words respond. It counts even if nothing responds, or the machine is empty. Reading, counting, jumping and only moving tags aren't passes.
 
 | Call | What it does |
 |-|-|
+| `Machine.new()` | Makes an empty machine. |
 | `machine.load(records)` | Puts each record in the first empty slot, untagged. Memory grows as needed. |
-| `machine.run(bytes)` | Runs a program to its end, and returns `selected`, `counts` and `passes`. Bytes that aren't a program fail with `InvalidProgram`. Words and tags last from one run to the next. |
-| `machine.run(bytes, max_steps: n)` | For a program that might loop forever. After n instructions it fails with `OutOfSteps`, which holds the outcome so far. Nothing is undone, unless you ask for `all_or_nothing`. |
-| `machine.run(bytes, max_held: n)` | For a program that might use up your memory. An instruction that would have the run hold more than n records isn't carried out, and the run fails with `OutOfRoom`, which has the limit and the outcome so far. Nothing earlier is undone, unless you ask for `all_or_nothing`. If `max_steps` is used up at the same instruction, the failure is `OutOfSteps`. The program itself may be at most n + 1,000,000 bytes long. |
-| `machine.run(bytes, max_steps: n, all_or_nothing: true)` | For a program that mustn't be left half done, such as an addition. If it stops at either limit, every word, empty slot and tag is as it was before the run, and the failure and its outcome so far are the same as without it. If it ends, it's like any other run. It first copies the machine, which takes under 9 bytes for each slot however many steps follow, and doesn't count toward `max_held`. |
-| `records()`, `record_count()`, `responder_count()` | Look at the machine without running a pass. `responder_count()` counts afresh each time, so to step from your own loop, run `read_next` until it selects nothing. |
+| `machine.run(bytes)` | Runs a program to its end, and returns an outcome with `selected`, `counts` and `passes`. |
+| `machine.records()` | Returns every stored word, in storage order, without running a pass. |
+| `machine.record_count()`, `machine.responder_count()` | Count the stored words or the responders, without running a pass. |
 | `encode(instructions)`, `decode(bytes)` | Convert between instructions and their bytes. |
-| `Field { start, width }` | Names some bits of a word as an unsigned number, with `pack(value)`, `get(word)` and the pattern `holding(value)`. A field outside the word, or a value too large for it, panics. |
+| `Field { start, width }` | Names a field. It has `pack(value)` to make a word, `get(word)` to read one, and `holding(value)` to make a pattern. |
 
-**If you don't trust the bytes, set both limits.** `max_steps` alone doesn't limit memory, and running out of memory ends the calling program. `max_held` alone doesn't stop an endless loop that stays within it.
+Words and tags last from one run to the next. Bytes that aren't a program fail with `InvalidProgram`, and none of them runs. A field outside the word panics, and so does a value that's too large for its field.
 
-**With `max_held: n`, a program may be at most n + 1,000,000 bytes long.** A longer one fails with `OutOfRoom` and an empty outcome so far, whatever its bytes and whatever `max_steps` is. It isn't decoded, so the refusal takes no memory that grows with its length, and the machine is unchanged. A shorter one's length doesn't count as held records. `decode`, and a run without `max_held`, accept any length.
-
-**So a run with `max_held: n` needs at most 60 MB, plus 410 bytes × n, plus a byte for each slot in the machine,** or 10 for each slot with `all_or_nothing`. Slots come in blocks of 512, and empty ones count too. That's on top of the machine and the bytes themselves, in a native build. It allows 350 bytes for each held record, and 60 to decode each byte of the program, which takes 25 in lists that double.
-
-A run *holds* each record that it has selected, once for each time, each word in each group that's set aside, and each word in each set that `keep_tags` has kept. A group counts at the size that it had when it was set aside, until it's resumed. So does a kept set until it's dropped, and an empty one counts as 1. Each entry in `counts` is held as one record, whatever its value. Responders don't count, and every run starts at zero.
-
-**A held record costs at most 300 bytes.** The worst is a word that's a group by itself, which takes 88 bytes, in lists that have up to three times that room while they double. A kept set of one word takes about 110. A selected record or a count takes 8, or 24 at worst, and the words of a large group or set as little as a bit each. The groups' lists keep their room once they've grown, so if a program both splits and keeps tags, allow 350 bytes for each record of `max_held`.
+A program can loop forever or use up your memory. **If you don't trust the bytes, set both of the limits** in [Limits and memory](#limits-and-memory).
 
 ## Instructions
-An instruction is its opcode byte and then its operand. A *pattern* is 8 bytes of bits and then 8 of mask, and bits outside the mask are ignored. A *distance* is a signed 4-byte count of instructions from the jump itself, and may reach just past the last one, which ends the run. The operand of `resume_within` is 4 bytes, unsigned. Numbers are little-endian. Empty slots never match.
+Besides the tags, a run has two stacks for coming back to words later. Both start empty, and are dropped when the run ends. They're apart from each other, and neither brings back a word that has been erased.
+- A **group** is the responders that a `split` untagged and set aside. `resume` tags them again and goes back to that point in the program, so the same instructions can handle each group in turn.
+- A **kept set** is a copy of the tags that `keep_tags` made. The program can tag those words again as often as it likes, until it drops the set.
 
 | Opcode | Instruction | Pass | What it does |
 |-|-|-|-|
@@ -71,10 +76,18 @@ An instruction is its opcode byte and then its operand. A *pattern* is 8 bytes o
 | 42 | `invert_tags` | | Makes those words of the top set that aren't tagged the responders. The set stays kept. |
 | 43 | `drop_tags` | | Drops the top set, and changes no tag. |
 
-Opcodes are in hex. `[:read_next, :jump_if_any(-1)]` steps through the responders. With no set kept, 41 to 43 do nothing. Kept sets are apart from groups, never bring back a word that has been erased, and are dropped when the run ends.
+With no set kept, `recall_tags`, `invert_tags` and `drop_tags` do nothing.
+
+`[:read_next, :jump_if_any(-1)]` steps through the responders. To step from a loop of your own, run `read_next` until it selects nothing, since `responder_count()` counts afresh each time.
+
+### Their bytes
+An instruction is its opcode byte, which the table gives in hex, and then its operand. Numbers are little-endian.
+- A pattern is 8 bytes of bits and then 8 of mask. Bits outside the mask are ignored.
+- A distance is 4 bytes, signed, and counts instructions from the jump itself. It may reach just past the last instruction, which ends the run.
+- The operand of `resume_within` is 4 bytes, unsigned.
 
 ### Counting
-`counts` has an entry for each time that a `count` was carried out, in that order, and every run starts a new list. Words that are only in a group or a kept set aren't responders, so they aren't counted. If a run stops at a limit, the outcome so far has the counts until then. This counts the items in three price bands in one run.
+An outcome's `counts` has an entry for each time that a `count` was carried out, in that order, and every run starts a new list. Words that are only in a group or a kept set aren't responders, so they aren't counted. This counts the items in three price bands in one run.
 
 ```stet
 import lab/associative { Field, Machine, anything, encode }
@@ -100,7 +113,7 @@ fn main() {
 ```
 
 ## Routines
-These return lists of the instructions above, to join with your own.
+A routine is a function in `associative/routines` that returns a list of the instructions above, to join with your own.
 
 | Routine | What it does | Passes |
 |-|-|-|
@@ -109,6 +122,8 @@ These return lists of the instructions above, to join with your own.
 | `add(addend, total, carry, among)` | Adds one field to another in every word that matches `among`, or in all of them. In those words, bit `carry` is left set just where the sum overflowed, and in the others it keeps its value. It fails if any of the four share a bit, or the addend is wider than the total. | For two fields of w bits, 4w + 1 compares and as many writes |
 | `add_in_responders(addend, total, carry)` | The same addition, in the responders. It leaves just those words tagged, however their totals change. | The same as `add` |
 | `choose(condition)` | Leaves tagged just those responders that meet the condition. It changes no word, selects nothing and needs no spare bit. | The compares below, and no write |
+
+A sort with no responders still takes a compare for each bit.
 
 A routine does the same wherever you put it, and leaves your groups and kept sets as they were. So `[:split(pattern)] + sort(field)` sorts just the responders that the `split` leaves, and a `resume` after it goes back to sort the others.
 
@@ -149,7 +164,53 @@ fn main() {
 
 A comparison is `:less`, `:at_most`, `:equal`, `:unequal`, `:at_least` or `:greater`. Numbers are unsigned, and may be any 64-bit value. Only memory limits how deeply conditions nest, in native code, JavaScript and Wasm, and `choose` takes time in proportion to the condition's size. But Stet's own `==`, hashing and printing use the stack, so don't use those on a very deep condition.
 
-**Room under `max_held`.** Let r be the number of responders when the routine starts, or 1 if there are none. `add_in_responders` needs room for r records. `choose` needs at most (d + 2) × r, where d is how deeply `:all` and `:any` nest, and `:not` adds nothing. So the condition above needs at most 3r. That's on top of what the run already holds, and both routines give it all back by their end. The program has to be short enough for `max_held` too. Each compare is 17 bytes or a few more, so a condition with tens of thousands of them can be too long for a small limit.
+## Limits and memory
+`run` has two limits, and both are off unless you set them. For bytes that you don't trust, set both, as in `machine.run(bytes, max_steps: 1_000_000, max_held: 100_000)`. `max_steps` alone doesn't limit memory, and running out of memory ends the calling program. `max_held` alone doesn't stop an endless loop that stays within it.
+
+| Option | What it limits | The failure |
+|-|-|-|
+| `max_steps` | How many instructions the run carries out | `OutOfSteps` |
+| `max_held` | How many records the run holds, and how long its program is | `OutOfRoom` |
+
+Each failure has its limit, and the outcome until then as `so_far`, with its selected records, counts and passes. If both limits would stop the same instruction, the failure is `OutOfSteps`. What the run did before it stopped stays done, unless it's all or nothing.
+
+### All or nothing
+Pass `all_or_nothing: true` for a program that mustn't be left half done, such as an addition. If the run stops at either limit, every word, empty slot and tag is as it was before. The failure and its outcome so far are the same as without the option, and a run that ends is like any other. The run first copies the machine, and that copy doesn't count toward `max_held`.
+
+### What a run holds
+Every run starts out holding nothing, and responders don't count. An instruction that would have it hold more than `max_held` records isn't carried out. The run holds:
+- one record for each time that it has selected a word
+- one for each entry in `counts`, whatever its value
+- one for each word that a group had when it was set aside, until the group is resumed
+- one for each word that a set had when it was kept, or one for an empty set, until the set is dropped
+
+The routines need this much room, on top of what the run already holds. Here r is the number of responders when the routine starts, or 1 if there are none.
+
+| Routine | Room, in records |
+|-|-|
+| `sort` | r at most |
+| `add_in_responders` | r |
+| `choose` | (d + 2) × r at most, where d is how deeply `:all` and `:any` nest |
+
+A `:not` adds nothing to d, so the example under "Conditions" needs at most 3r. `add_in_responders` and `choose` give all of their room back by their end.
+
+### How long a program may be
+With `max_held: n`, a program may be at most n + 1,000,000 bytes long. A shorter one's length doesn't count as held records. `decode`, and a run without `max_held`, accept any length.
+
+A longer program fails with `OutOfRoom` and an empty outcome so far, whatever its bytes and whatever `max_steps` is. It isn't decoded, so the machine is unchanged, and the refusal takes no memory that grows with its length. **A program that's too long fails with the same message as one that holds too much,** which is "the program would hold more records than max_held, which is n". So if that's a surprise, look at the program's length too.
+
+This can happen to a large condition. Each compare is 17 bytes or a few more, so one with tens of thousands of compares can be too long for a small limit.
+
+### The memory that a run needs
+A run with `max_held: n` needs at most **60 MB, plus 410 bytes × n, plus a byte for each slot** in the machine, or 10 for each slot with `all_or_nothing`. That's in a native build, on top of the machine and the bytes themselves. Slots come in blocks of 512, and empty ones count too. The sum is made of these parts.
+
+| Part | The most that it takes |
+|-|-|
+| Decoding each byte of the program | 60 bytes |
+| Each held record | 300 bytes, or 350 if the program both splits and keeps tags |
+| The copy for `all_or_nothing`, however many steps follow | Under 9 bytes for each slot |
+
+These are worst cases, since a list can take three times its size while it doubles. A decoded byte itself takes 25 bytes. A word that's a group by itself takes 88, and a kept set of one word about 110. A selected record or a count takes 8, or 24 at worst, and the words of a large group or set take as little as a bit each. The 350 is because the groups' lists keep their room once they've grown.
 
 ## Speed
 Words are stored as 64 bit columns. A pass reads only the columns in its mask, 512 words at a time, and only a `search` visits blocks that have no responders. test/million.stet measured these on 1,048,576 random words, on one core of a Xeon with AVX-512.
@@ -172,7 +233,7 @@ Words are stored as 64 bit columns. A pass reads only the columns in its mask, 5
 With `max_held`, each `split` is sized before it's carried out, so a sort takes up to twice as long. With `all_or_nothing`, each run first copies the machine, which takes about 4 ms for these words. A `count` looks afresh at each block that has responders, so programs that don't count pay nothing for it.
 
 ## What's proved
-meaning.stet describes a plain machine, which keeps a list of words and follows the table of instructions above. The real one, with its bit columns, is proved against it for every memory and every program. proved.stet has the rules that span several calls, and `stet prove --list-claims` lists them all.
+Stet proves these rules for every input, and not just for those that a test tries. meaning.stet describes a plain machine, which keeps a list of words and follows the table of instructions above. The real one, with its bit columns, is proved against it for every memory and every program. proved.stet has the rules that span several calls, and `stet prove --list-claims` lists them all.
 
 **The machine**
 - A search tags just the stored words that match. No instruction ever leaves an empty slot tagged, whatever its mask.
@@ -199,7 +260,7 @@ meaning.stet describes a plain machine, which keeps a list of words and follows 
 - `add_in_responders` does that to the responders, changes no other word, and leaves just those words tagged. It accepts the same layouts.
 - `choose` leaves tagged just those responders for which ordinary arithmetic says that the condition is true. It changes no word and selects nothing.
 - Turning a condition into instructions always ends without a panic, however deeply it nests.
-- `add_in_responders` and `choose` never run out of room if they have what "Room under `max_held`" says they need. For `choose`, that includes its bytes being short enough. An addition's always are.
+- `add_in_responders` and `choose` never run out of room if they have what "What a run holds" says they need. For `choose`, that includes its bytes being short enough. An addition's always are.
 - No routine adds a count.
 - Each routine takes exactly the passes that the tables above give, except that a sort with no responders takes a compare for each bit.
 - Wherever it stands in a program, and however the run got to its first instruction, each routine does step for step what it would in a run of its own. It runs none of your instructions, goes on to the next one, and leaves your groups and kept sets as they were, with none of its own.
@@ -217,3 +278,17 @@ meaning.stet describes a plain machine, which keeps a list of words and follows 
 - The demo. Speed is only measured.
 
 Checked at run time: that a `Field` is inside the word, that a value fits its field, that `carry` is from 0 to 63, and that `record_count()` fits a Size. The build also keeps some checks on indexes and counts, though they're proved never to fail.
+
+## Working on the package
+Run `stet prove --thorough` and then `stet test --thorough --scripts` to check all of the above. NOTES.md has the rules that a change has to keep.
+
+| Where | What's there |
+|-|-|
+| associative.stet | The public calls. running.stet has the steps of a run and its limits. |
+| routines.stet, routines/ | The routines, with a file for each job. Their lemmas are in proofs/. |
+| instructions.stet, patterns.stet, conditions.stet | The instructions and their bytes, patterns and fields, and conditions. |
+| core/ | The bit columns, the tags, the groups and the kept sets. |
+| meaning.stet, proved.stet | The plain machine, and the claims that span several calls. |
+| tests/, test/ | The tests that span modules, and the scripts that try large inputs. |
+
+meaning.stet, tests/model.tests and the spec functions in the proofs look like the code that they check. Keep them apart from it and from each other, since one slip would otherwise change both.
