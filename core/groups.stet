@@ -113,6 +113,8 @@ inline fn divide_tags(
     // The matches so far overwrite the start of the list, so with none it's as it was.
     invariant slots_of(responders[..filled])
       == agreeing(columns, slots_of((old responders)[..at]), pattern, true)
+
+    // The rest of those blocks' responders have been saved.
     invariant slots_of(others[old others.size..])
       == agreeing(columns, slots_of((old responders)[..at]), pattern, false)
 

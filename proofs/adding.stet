@@ -326,14 +326,6 @@ spec fn is_partway(layout: Layout, word: u64, now: u64, place: Int) -> Bool {
   }
 }
 
-proof fn carry_is_cleared(layout: Layout, word: u64) {
-  spec cleared = after_rule(word, layout.among, Pattern { bits: 0, mask: u64(1) <<% layout.carry })
-
-  require layout.is_valid()
-
-  claim is_partway(layout, word, cleared, 0)
-}
-
 proof fn place_is_added(layout: Layout, word: u64, now: u64, place: Int) {
   spec after = after_rows(layout, now, place, 4)
 

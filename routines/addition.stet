@@ -56,17 +56,21 @@ pub fn add(addend: Field, total: Field, carry: Bit, among: Pattern = anything) -
   if any_overlap([addend.mask(), total.mask(), carry_bit, among.mask]) { fail :overlap }
 
   var program: List<Instruction> = [:search(among), :write(Pattern { bits: 0, mask: carry_bit })]
-  prove every word: u64 { is_partway(layout, word, rewritten(word, program), 0) } by {
-    carry_is_cleared(layout, word)
-  }
-
   for place in 0..total.width {
     invariant are_rules(program) and program.size == 2 + 4 * (place + min(place, addend.width))
+
+    // A word that matches has the sum's bits below this place, and the carry into it.
     invariant every word: u64 { is_partway(layout, word, rewritten(word, program), place) }
 
     spec earlier = program
     total_bit = bit_at(total, place)
     addend_bit = bit_at(addend, place)
+
+    // These are the masks that the proof's rows use. Without this, it takes a long search.
+    prove carry_bit == only(carry)
+      and total_bit == only(total.start + place)
+      and addend_bit == if place < addend.width { only(addend.start + place) } else { 0 }
+
     for done, row in changing_rows {
       invariant program.size
         == earlier.size + 2 * if place < addend.width { done } else { max(done - 2, 0) }
